@@ -1,0 +1,15 @@
+# Notes
+
+## Open questions about the spec
+- **What do the line's labels, protocol and setup sheets look like?** The spec gives none of them, so they were invented here. README.md describes each.
+- **Is one check digit a must?** A single decimal digit can't catch every misread letter, so a label ends in a pair, as an IBAN has. It's refused if either is wrong.
+- **May an empty reel be loaded?** The spec asks for a positive quantity only of a splice, so a first reel whose label says 0 is accepted.
+
+## Rules that must always hold
+1. A slot is never released unless the feeder, the slot it sits in and the reel's part all match the setup sheet for that slot.
+2. A part is acceptable exactly when it's the slot's part or one of that slot's alternates.
+3. A splice is never accepted unless the new reel holds an acceptable part, and more than none of it.
+4. A label with a wrong check digit is never believed.
+5. Every slot starts blocked, and a check that fails for any reason leaves its slot blocked and the others as they were.
+6. Nothing but the package can make a release.
+7. A scan vouches for one check only, so an old scan never passes a new reel.
