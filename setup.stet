@@ -1,0 +1,87 @@
+// A job's setup sheet, which says what belongs in each slot.
+
+import csv
+import ./names { FeederId, PartNumber, Slot }
+
+pub data SlotSetup {
+  slot: Slot,
+  feeder: FeederId,
+  part: PartNumber,
+  alternates: List<PartNumber> = [],
+}
+
+pub fn SlotSetup.accepts(self, part: PartNumber) -> Bool {
+  claim result == (part == @part or any alternate in @alternates { alternate == part })
+
+  part == @part or @alternates.has(part)
+}
+
+pub type Setup { rows: Map<Slot, SlotSetup> }
+  // With no slots, a job would be ready before anything had been checked.
+  claim @rows.size > 0
+  claim every slot, row in @rows { row.slot == slot }
+
+pub type SetupError = no_slots | repeated_slot(Slot) | bad_alternate(Slot) | unreadable(Text)
+
+pub SetupError is Shown {
+  fn text(self) -> Text {
+    match self {
+      :no_slots => "the setup sheet has no slots"
+      :repeated_slot(slot) => "the setup sheet lists slot {slot} twice"
+      :bad_alternate(slot) => "an alternate for slot {slot} isn't a part number"
+      :unreadable(reason) => "the setup sheet can't be read: {reason}"
+    }
+  }
+}
+
+pub fn Setup.new(rows: [SlotSetup]) -> Setup fails SetupError {
+  claim if succeeds {
+    every row in rows { result.get(row.slot) == row }
+  }
+
+  claim if succeeds {
+    every _, row in result.rows { rows.has(row) }
+  }
+
+  var by_slot = Map<Slot, SlotSetup>()
+  for row in rows {
+    if by_slot.has(row.slot) { fail :repeated_slot(row.slot) }
+    by_slot[row.slot] = row
+  }
+
+  if by_slot.is_empty() { fail :no_slots }
+  Setup { rows: by_slot }
+}
+
+// Returns none for a slot that the job doesn't use.
+pub fn Setup.get(self, slot: Slot) -> read SlotSetup? { @rows.get(slot) }
+
+// Returns the job's slots, in the sheet's order.
+pub fn Setup.slots(self) -> List<Slot> { @rows.keys() }
+
+data SheetRow { slot: Slot, feeder: FeederId, part: PartNumber, alternates: Text }
+SheetRow is csv.Csv
+
+// Reads a sheet in CSV, with the columns slot, feeder, part and alternates.
+pub fn Setup.parse(sheet: Str) -> Setup fails SetupError {
+  rows = csv.decode<SheetRow>(sheet, ',', csv.RecordOptions { trim_cells: true }) catch e {
+    fail :unreadable("{e}")
+  }
+
+  Setup.new(rows.map(row => SlotSetup {
+    slot: row.slot,
+    feeder: row.feeder,
+    part: row.part,
+    alternates: parse_alternates(row),
+  }))
+}
+
+fn parse_alternates(row: SheetRow) -> List<PartNumber> fails SetupError {
+  var alternates = List<PartNumber>()
+  for item in row.alternates.split(';') {
+    if item.is_blank() { continue }
+    alternates.push(PartNumber.of(item.trim()) else fail :bad_alternate(row.slot))
+  }
+
+  alternates
+}

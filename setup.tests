@@ -1,0 +1,53 @@
+const header = "slot,feeder,part,alternates\n"
+
+test "a sheet gives each slot its feeder, part and alternates" {
+  setup = Setup.parse("{header}7,F-100,R10K,R10K-B;R10K-C\n2,F-200,C100N,\n")
+  expect setup.slots() == [7, 2]
+  expect setup.get(7)
+    == SlotSetup { slot: 7, feeder: "F-100", part: "R10K", alternates: ["R10K-B", "R10K-C"] }
+  expect setup.get(2) == SlotSetup { slot: 2, feeder: "F-200", part: "C100N" }
+  expect setup.get(3) is none
+}
+
+test "a sheet from a spreadsheet may have spaces, quotes and columns of its own" {
+  sheet =
+    "\u{feff}note,part,slot,feeder,alternates\r\nD1,\"BAV99,215\", 1 , F-1 ,A; B ;\r\n,,,,\r\n"
+  expect Setup.parse(sheet).get(1)
+    == SlotSetup { slot: 1, feeder: "F-1", part: "BAV99,215", alternates: ["A", "B"] }
+}
+
+test "a sheet with no slots, or with a slot twice, is refused" {
+  expect Setup.parse(header) fails :no_slots
+  expect Setup.parse("{header}1,F-1,A,\n01,F-2,B,\n") fails :repeated_slot(1)
+}
+
+test "a row that's incomplete or misspelled is refused" {
+  row = each("-1,F-1,A,", "one,F-1,A,", "1,,A,", "1,F-1,,", "1,F-1,A;B,", "1,F-1,A", "1,F-1,A,B,C")
+  expect Setup.parse("{header}{row}\n") fails :unreadable(_)
+}
+
+test "a sheet without its alternates column is refused" {
+  expect Setup.parse("slot,feeder,part,alternate\n1,F-1,A,B\n") fails :unreadable(_)
+}
+
+test "a sheet's errors say where to look" {
+  sheet = each(
+    (header, "the setup sheet has no slots"),
+    ("{header}1,F-1,A,\n1,F-2,B,\n", "the setup sheet lists slot 1 twice"),
+    ("{header}4,F-1,A,B;\u{b5}F\n", "an alternate for slot 4 isn't a part number"),
+    ("{header}1,F-1,A,\n2,F-2,,\n", "line 3"),
+  )
+
+  _ = Setup.parse(sheet.0) catch e {
+    expect "{e}".contains(sheet.1)
+    return
+  }
+
+  panic("the sheet was accepted")
+}
+
+test "only the part and its alternates are acceptable, spelled exactly" {
+  row = SlotSetup { slot: 1, feeder: "F-1", part: "R10K", alternates: ["R10K-B", "R10K-C"] }
+  expect row.accepts(each<PartNumber>("R10K", "R10K-B", "R10K-C"))
+  expect not row.accepts(each<PartNumber>("R10", "R10K-", "R10K-BB", "r10k", "F-1"))
+}
