@@ -6,6 +6,7 @@ pub module
 must only panic explicitly
 
 import ./names
+import ./reels
 import ./setup
 
 pub type Slot = names.Slot
@@ -16,3 +17,7 @@ pub type ReelId = names.ReelId
 pub type Setup = setup.Setup
 pub type SlotSetup = setup.SlotSetup
 pub type SetupError = setup.SetupError
+
+pub type Reel = reels.Reel
+pub type Quantity = reels.Quantity
+pub type LabelError = reels.LabelError

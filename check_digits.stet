@@ -1,0 +1,84 @@
+// Labels and the feeder host's messages are lines of printable ASCII that end in two check digits.
+//
+// The modulus is a prime that's larger than the count of printable characters, which is why no
+// single misread character can leave the digits right.
+
+fn check_value(bytes: [u8]) -> Int {
+  claim result == value_of(bytes)
+
+  var value = 1
+  for at, byte in bytes {
+    invariant value == value_of(bytes[..at])
+
+    value = (value * 10 + byte) % 97
+  }
+
+  value
+}
+
+// Returns the fields as one line, with a semicolon after each and then the check digits.
+pub fn line_of(fields: [Str]) -> Text {
+  body = "{fields.join(";")};"
+  "{body}{check_value(body).zero_pad(2)}"
+}
+
+pub fn has_right_digits(line: [u8]) -> Bool {
+  claim result == is_intact(line)
+
+  if line.size < 2 or not line.all(byte => byte is ' '..='~') { return false }
+  end = line.size - 2
+  value = check_value(line[..end])
+  Int(line[end]) == '0' + value / 10 and Int(line[end + 1]) == '0' + value % 10
+}
+
+// Returns a line's fields without its check digits, or none if those are wrong or missing.
+pub fn fields_of(line: [u8]) -> List<Text>? {
+  claim if result is not none { is_intact(line) }
+
+  if not has_right_digits(line) { return none }
+  body = try line[..line.size - 2].strip_suffix(";")
+  (try body.utf8()).split(';').map(field => copy field)
+}
+
+spec fn value_of(bytes: [u8]) -> Int {
+  claim 0 <= result < 97
+
+  last = bytes.last() else return 1
+  (value_of(bytes[..bytes.size - 1]) * 10 + last) % 97
+}
+
+pub spec fn is_intact(line: [u8]) -> Bool {
+  line.size >= 2
+    and (every byte in line { ' ' <= byte <= '~' })
+    and (every byte in line[line.size - 2..] { '0' <= byte <= '9' })
+    and value_of(line[..line.size - 2])
+      == (Int(line[line.size - 2]) - '0') * 10 + (Int(line[line.size - 1]) - '0')
+}
+
+pub spec fn differs_only_at(a: [u8], b: [u8], at: Int) -> Bool {
+  a.size == b.size
+    and 0 <= at < a.size
+    and a[at] != b[at]
+    and every i in 0..a.size { i == at or a[i] == b[i] }
+}
+
+// However one character of a good line is misread, the line is no longer good.
+pub proof fn one_misread_is_caught(printed: [u8], scanned: [u8], at: Int) {
+  require is_intact(printed), differs_only_at(printed, scanned, at)
+  claim not is_intact(scanned)
+
+  end = printed.size - 2
+  if at >= end {
+    prove printed[..end] == scanned[..end]
+  } else if is_intact(scanned) {
+    values_differ(printed[..end], scanned[..end], at)
+  }
+}
+
+proof fn values_differ(a: [u8], b: [u8], at: Int) {
+  require differs_only_at(a, b, at), ' ' <= a[at] <= '~', ' ' <= b[at] <= '~'
+  claim value_of(a) != value_of(b)
+
+  end = a.size - 1
+  if at < end { values_differ(a[..end], b[..end], at) } else { prove a[..end] == b[..end] }
+}
