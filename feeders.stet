@@ -7,6 +7,7 @@ must only panic explicitly
 
 import ./names
 import ./reels
+import ./releases
 import ./setup
 
 pub type Slot = names.Slot
@@ -21,3 +22,7 @@ pub type SetupError = setup.SetupError
 pub type Reel = reels.Reel
 pub type Quantity = reels.Quantity
 pub type LabelError = reels.LabelError
+
+pub type Release = releases.Release
+pub type Identity = releases.Identity
+pub type Mismatch = releases.Mismatch
