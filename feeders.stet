@@ -5,8 +5,11 @@ pub module
 
 must only panic explicitly
 
+import io
+import ./check_digits
 import ./names
 import ./reels
+import ./refusals
 import ./releases
 import ./setup
 
@@ -26,3 +29,119 @@ pub type LabelError = reels.LabelError
 pub type Release = releases.Release
 pub type Identity = releases.Identity
 pub type Mismatch = releases.Mismatch
+pub type Refusal = refusals.Refusal
+
+// The machine's feeder host, which passes a question on to the feeder in a slot.
+pub port FeederHost {
+  identify(slot: Slot) within 5s -> found(Identity) | empty | unreachable(Text) | garbled
+}
+
+pub port Scanner {
+  // Returns the labels that were scanned since the last call. No scan may be returned twice.
+  take_scans() within 30s -> scanned(List<List<u8>>) | failed(io.Error)
+}
+
+// A job that's being set up or run. A slot is blocked unless the job holds a release for it.
+pub unique type Job { pub readonly setup: Setup, releases: Map<Slot, Release> }
+  // No slot ever runs with a feeder or a part that the sheet doesn't give it.
+  claim every slot, release in @releases {
+    @setup.get(slot) is some(row)
+      and release.slot() == slot
+      and release.feeder() == row.feeder
+      and (release.reel().part == row.part or row.alternates.has(release.reel().part))
+  }
+
+pub fn Job.new(take setup: Setup) -> Job {
+  claim identical(result.setup, setup)
+  claim every slot: Slot { result.is_blocked(slot) }
+
+  Job { setup, releases: Map() }
+}
+
+// Lends the slot's release, or returns none if the slot is blocked.
+pub fn Job.release(self, slot: Slot) -> read Release? { @releases.get(slot) }
+
+pub fn Job.is_blocked(self, slot: Slot) -> Bool { @release(slot) is none }
+
+// Returns the job's slots that are still blocked, in the sheet's order.
+pub fn Job.blocked_slots(self) -> List<Slot> { @setup.slots().filter(slot => @is_blocked(slot)) }
+
+pub fn Job.is_ready(self) -> Bool {
+  claim result == every slot in @setup.slots() { not @is_blocked(slot) }
+
+  @blocked_slots().is_empty()
+}
+
+// Checks the feeder in this slot and the reel that was just scanned, and unblocks the slot if they
+// match the setup. If it fails, the slot is blocked, even if it wasn't before.
+pub fn Job.load(edit self, slot: Slot) fails Refusal uses FeederHost, Scanner {
+  claim @is_blocked(slot) == fails
+  claim @differs_only_in(slot, old self)
+  claim if @release(slot) is some(release) { was_just_seen(release) }
+
+  @unload(slot)
+  reel = scanned_reel()
+  @releases[slot] = verify(@setup, slot, reel)
+}
+
+// Blocks the slot until it's loaded again.
+pub fn Job.unload(edit self, slot: Slot) {
+  claim @is_blocked(slot)
+  claim @differs_only_in(slot, old self)
+
+  _ = @releases.swap_remove(slot)
+}
+
+// Uses up the waiting scans. A check does this before anything else can fail, since a scan that was
+// left behind would be taken for the next reel's.
+fn scanned_reel() -> Reel fails Refusal {
+  labels = match Scanner.take_scans() {
+    :scanned(labels) => labels
+    :failed(error) => fail :scanner_failed("{error}")
+    :timed_out | :cut_short(_) => fail :scanner_failed("it took too long")
+    :malformed => fail :scanner_failed("the call broke")
+    :canceled => fail :canceled
+  }
+
+  // A label that was scanned twice is harmless, but of two labels either might be the loaded
+  // reel's.
+  label = labels.first() else fail :no_scan
+  if labels.any(other => other != label) { fail :several_scans }
+  Reel.from_label(label) catch e { fail :bad_label(e) }
+}
+
+fn identify(slot: Slot) -> Identity fails Refusal {
+  match FeederHost.identify(slot) {
+    :found(identity) => identity
+    :empty => fail :no_feeder
+    :unreachable(reason) => fail :host_failed(reason)
+    :garbled | :malformed => fail :host_failed("the host's reply was garbled")
+    :timed_out | :cut_short(_) => fail :host_failed("the host didn't reply in time")
+    :canceled => fail :canceled
+  }
+}
+
+fn verify(setup: Setup, slot: Slot, reel: Reel) -> Release fails Refusal {
+  row = setup.get(slot) else fail :unknown_slot
+  identity = identify(slot)
+  releases.issue(row, identity, reel) catch e { fail :mismatch(e) }
+}
+
+// The release is of the feeder that has just answered, and of the only label that was just scanned.
+spec fn was_just_seen(release: Release) -> Bool {
+  (last FeederHost.identify(asked) returned :found(identity)
+      and asked == release.slot()
+      and identity.slot == release.slot()
+      and identity.feeder == release.feeder())
+    and (last Scanner.take_scans returned :scanned(labels)
+      and labels.size > 0
+      and every label in labels {
+        check_digits.is_intact(label) and Reel.from_label(label) == release.reel()
+      })
+}
+
+spec fn Job.differs_only_in(self, slot: Slot, before: Job) -> Bool {
+  identical(@setup, before.setup) and every other: Slot {
+    other == slot or identical(@release(other), before.release(other))
+  }
+}

@@ -27,6 +27,16 @@ pub type Mismatch =
   | wrong_feeder(expected: FeederId, found: FeederId)
   | wrong_part(expected: PartNumber, found: PartNumber)
 
+pub Mismatch is Shown {
+  fn text(self) -> Text {
+    match self {
+      :wrong_slot(reported) => "the feeder says that it's in slot {reported}"
+      :wrong_feeder(expected, found) => "the feeder is {found}, and should be {expected}"
+      :wrong_part(expected, found) => "{found} is neither {expected} nor one of its alternates"
+    }
+  }
+}
+
 internal fn issue(setup: SlotSetup, identity: Identity, reel: Reel) -> Release fails Mismatch {
   claim succeeds
     == (identity.slot == setup.slot

@@ -1,0 +1,98 @@
+import feeders { FeederHost, Identity, Job, PartNumber, Scanner }
+import ./bench { new_job, reel_of }
+
+with feeders
+
+test "every slot is blocked until it's loaded" {
+  var job = new_job()
+  expect job.blocked_slots() == [1, 2] and not job.is_ready()
+
+  FeederHost.plug_in(2, "F-2")
+  Scanner.scan(reel_of("C100N"))
+  job.load(2)
+  expect job.blocked_slots() == [1] and not job.is_ready()
+
+  reel = reel_of(each<PartNumber>("R10K", "R10K-B"))
+  FeederHost.plug_in(1, "F-1")
+  Scanner.scan(reel)
+  job.load(1)
+  expect job.is_ready()
+  expect job.release(1) is some(release) and release.feeder() == "F-1" and release.reel() == reel
+
+  job.unload(2)
+  expect job.blocked_slots() == [2]
+}
+
+test "another slot's part or alternate is refused" {
+  var job = new_job()
+  part = each<PartNumber>("C100N", "C100N-B")
+  FeederHost.plug_in(1, "F-1")
+  Scanner.scan(reel_of(part))
+  expect job.load(1) fails :mismatch(:wrong_part("R10K", _))
+  expect job.is_blocked(1)
+}
+
+test "the right reel is refused without the right feeder in the right slot" {
+  var job = new_job()
+  Scanner.scan(reel_of("R10K"))
+  expect job.load(1) fails :no_feeder
+
+  FeederHost.plug_in(1, "F-2")
+  Scanner.scan(reel_of("R10K"))
+  expect job.load(1) fails :mismatch(:wrong_feeder("F-1", "F-2"))
+
+  FeederHost.identities[1] = Identity { feeder: "F-1", slot: 2 }
+  Scanner.scan(reel_of("R10K"))
+  expect job.load(1) fails :mismatch(:wrong_slot(2))
+}
+
+test "a label with a wrong check digit is refused" {
+  var job = new_job()
+  FeederHost.plug_in(1, "F-1")
+  Scanner.scan_label(reel_of("R10X").label().replace("R10X", "R10K"))
+  expect job.load(1) fails :bad_label(:wrong_check_digits)
+}
+
+test "a scan is used up by one check, even one that fails" {
+  var job = new_job()
+  FeederHost.plug_in(1, "F-1")
+  Scanner.scan(reel_of("R10K"))
+  expect job.load(3) fails :unknown_slot
+  expect job.load(1) fails :no_scan
+}
+
+test "one label may be scanned twice, but two labels are refused" {
+  var job = new_job()
+  FeederHost.plug_in(1, "F-1")
+  for _ in 0..2 { Scanner.scan(reel_of("R10K")) }
+  job.load(1)
+
+  for part in [PartNumber("R10K"), "R22K"] { Scanner.scan(reel_of(part)) }
+  expect job.load(1) fails :several_scans
+}
+
+test "a host that doesn't answer properly blocks a slot that was running" {
+  var job = new_job()
+  FeederHost.plug_in(1, "F-1")
+  Scanner.scan(reel_of("R10K"))
+  job.load(1)
+
+  Scanner.scan(reel_of("R10K"))
+  FeederHost.identify.answer_next(
+    each(:unreachable("down"), :garbled, :malformed, :timed_out, :cut_short(:found(Identity {
+      feeder: "F-1",
+      slot: 1,
+    })))
+  )
+
+  expect job.load(1) fails :host_failed(_)
+  expect job.is_blocked(1)
+}
+
+test "a scanner that doesn't answer properly releases nothing" {
+  var job = new_job()
+  FeederHost.plug_in(1, "F-1")
+  label = copy reel_of("R10K").label().bytes
+  Scanner.take_scans.answer_next(each(:malformed, :timed_out, :cut_short(:scanned([label]))))
+  expect job.load(1) fails :scanner_failed(_)
+}
