@@ -13,3 +13,8 @@
 5. Every slot starts blocked, and a check that fails for any reason leaves its slot blocked and the others as they were.
 6. Nothing but the package can make a release.
 7. A scan vouches for one check only, so an old scan never passes a new reel.
+
+## Other rules
+- Of several scans that wait for one check, all have to be the same label.
+- A slot that the job doesn't use is always blocked.
+- A reel is known by the id on its label, and can't be spliced onto a tape that already has it. The same id in two slots isn't noticed.

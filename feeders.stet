@@ -42,7 +42,13 @@ pub port Scanner {
 }
 
 // A job that's being set up or run. A slot is blocked unless the job holds a release for it.
-pub unique type Job { pub readonly setup: Setup, releases: Map<Slot, Release> }
+pub unique type Job {
+  pub readonly setup: Setup,
+  releases: Map<Slot, Release>,
+  // The reels on each loaded feeder's tape, oldest first. A refused splice leaves these in place,
+  // so that the operator can try again with another reel.
+  tapes: Map<Slot, List<Reel>>,
+}
   // No slot ever runs with a feeder or a part that the sheet doesn't give it.
   claim every slot, release in @releases {
     @setup.get(slot) is some(row)
@@ -50,18 +56,26 @@ pub unique type Job { pub readonly setup: Setup, releases: Map<Slot, Release> }
       and release.feeder() == row.feeder
       and (release.reel().part == row.part or row.alternates.has(release.reel().part))
   }
+  // Nor is a wrong part ever accepted anywhere along a tape.
+  claim every slot, tape in @tapes {
+    @setup.get(slot) is some(row)
+      and every reel in tape { reel.part == row.part or row.alternates.has(reel.part) }
+  }
 
 pub fn Job.new(take setup: Setup) -> Job {
   claim identical(result.setup, setup)
   claim every slot: Slot { result.is_blocked(slot) }
 
-  Job { setup, releases: Map() }
+  Job { setup, releases: Map(), tapes: Map() }
 }
 
 // Lends the slot's release, or returns none if the slot is blocked.
 pub fn Job.release(self, slot: Slot) -> read Release? { @releases.get(slot) }
 
 pub fn Job.is_blocked(self, slot: Slot) -> Bool { @release(slot) is none }
+
+// Returns the reel that was loaded in this slot, and then each that was spliced on.
+pub fn Job.tape(self, slot: Slot) -> [Reel] { @tapes.get(slot) else return [] }
 
 // Returns the job's slots that are still blocked, in the sheet's order.
 pub fn Job.blocked_slots(self) -> List<Slot> { @setup.slots().filter(slot => @is_blocked(slot)) }
@@ -77,19 +91,58 @@ pub fn Job.is_ready(self) -> Bool {
 pub fn Job.load(edit self, slot: Slot) fails Refusal uses FeederHost, Scanner {
   claim @is_blocked(slot) == fails
   claim @differs_only_in(slot, old self)
-  claim if @release(slot) is some(release) { was_just_seen(release) }
+  claim if @release(slot) is some(release) {
+    was_just_seen(release) and @tape(slot) == [release.reel()]
+  }
+
+  claim if fails { @tape(slot).is_empty() }
 
   @unload(slot)
   reel = scanned_reel()
   @releases[slot] = verify(@setup, slot, reel)
+  @tapes[slot] = [reel]
+}
+
+// Checks the reel that was just scanned as the next on a loaded slot's tape. If it fails, the slot
+// is blocked until a splice or a load succeeds.
+pub fn Job.splice(edit self, slot: Slot) fails Refusal uses FeederHost, Scanner {
+  spec tape_before = (old self).tape(slot)
+
+  claim @is_blocked(slot) == fails
+  claim @differs_only_in(slot, old self)
+  claim if @release(slot) is some(release) {
+    was_just_seen(release)
+      and release.reel().quantity > 0
+      and tape_before.size > 0
+      and (every earlier in tape_before { earlier.id != release.reel().id })
+      and @tape(slot) == tape_before + [release.reel()]
+  }
+
+  claim if fails { @tape(slot) == tape_before or @tape(slot).is_empty() }
+
+  _ = @releases.swap_remove(slot)
+  reel = scanned_reel()
+  if @tape(slot).is_empty() { fail :not_loaded }
+  release = verify(@setup, slot, reel) catch refusal {
+    if refusal.shows_feeder_moved() { @unload(slot) }
+    fail refusal
+  }
+
+  if reel.quantity == 0 { fail :empty_reel }
+
+  // This is the running reel's label, scanned by mistake, and it says nothing of the new reel.
+  if @tape(slot).any(earlier => earlier.id == reel.id) { fail :already_on_tape }
+  @tapes.get_or_insert(slot, []).push(reel)
+  @releases[slot] = release
 }
 
 // Blocks the slot until it's loaded again.
 pub fn Job.unload(edit self, slot: Slot) {
-  claim @is_blocked(slot)
+  claim @is_blocked(slot) and @tape(slot).is_empty()
   claim @differs_only_in(slot, old self)
 
   _ = @releases.swap_remove(slot)
+  _ = @tapes.swap_remove(slot)
 }
 
 // Uses up the waiting scans. A check does this before anything else can fail, since a scan that was
@@ -142,6 +195,7 @@ spec fn was_just_seen(release: Release) -> Bool {
 
 spec fn Job.differs_only_in(self, slot: Slot, before: Job) -> Bool {
   identical(@setup, before.setup) and every other: Slot {
-    other == slot or identical(@release(other), before.release(other))
+    other == slot
+      or (identical(@release(other), before.release(other)) and @tape(other) == before.tape(other))
   }
 }

@@ -10,6 +10,9 @@ pub type Refusal =
   | bad_label(LabelError)
   | no_feeder
   | mismatch(Mismatch)
+  | not_loaded
+  | empty_reel
+  | already_on_tape
   | scanner_failed(Text)
   | host_failed(Text)
   | canceled
@@ -23,9 +26,17 @@ pub Refusal is Shown {
       :bad_label(error) => "{error}"
       :no_feeder => "there's no feeder in the slot"
       :mismatch(mismatch) => "{mismatch}"
+      :not_loaded => "the slot has no reel to splice onto, so load it"
+      :empty_reel => "the new reel is empty"
+      :already_on_tape => "that reel is already on this tape, so scan the new one"
       :scanner_failed(reason) => "the scans can't be read: {reason}"
       :host_failed(reason) => "the feeder can't be identified: {reason}"
       :canceled => "the check was canceled"
     }
   }
+}
+
+// A feeder that has left its slot may come back with any tape, so nothing can be spliced onto it.
+internal fn Refusal.shows_feeder_moved(self) -> Bool {
+  self is :no_feeder | :mismatch(:wrong_slot(_) | :wrong_feeder(_, _))
 }
