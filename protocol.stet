@@ -1,0 +1,30 @@
+// The line's protocol. Each message is one line with check digits, as a label is.
+//
+//     WHO;7;NN            asks who is in slot 7
+//     FEEDER;F-100;7;NN   is the feeder's id, and the slot that it says it's in
+//     EMPTY;NN            says that no feeder is there
+
+import ./check_digits
+import ./feeders { FeederHost }
+import ./names { FeederId, Slot }
+import ./releases { Identity }
+
+// The longest that a message may be, with its line ending.
+pub const max_message_bytes = 1024
+
+pub fn request(slot: Slot) -> Text { "{check_digits.line_of(["WHO", "{slot}"])}\n" }
+
+// Reads a reply that has no line ending.
+pub fn parse_reply(line: [u8]) -> FeederHost.identify {
+  claim check_digits.is_intact(line) or result is :garbled
+
+  fields = check_digits.fields_of(line) else return :garbled
+  match fields {
+    ["FEEDER", feeder, slot] => :found(Identity {
+      feeder: FeederId.of(feeder) else return :garbled,
+      slot: slot.bytes.parse_digits(10) else return :garbled,
+    })
+    ["EMPTY"] => :empty
+    else => :garbled
+  }
+}
