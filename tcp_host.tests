@@ -53,3 +53,8 @@ test "a faulty network never changes who the feeder is" {
 
   expect Net.open == 0
 }
+
+test "the host may say that the slot is empty" {
+  Net.incoming = concat([check_digits.line_of(["EMPTY"]), "\n"])
+  expect ask() == :empty
+}

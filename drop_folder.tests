@@ -1,0 +1,74 @@
+import system { Disk, FakeDisk, Fs }
+import unix { FileControl, FileInfo }
+
+with Fs, Disk, FileInfo, FileControl = FakeDisk.new()
+
+fn open_folder() -> DropFolder { DropFolder.open(grants.readable("scans")) }
+
+fn drop(name: Str, contents: Str) { Fs.write_file("scans/{name}", contents) }
+
+// Returns none if the scans can't be read.
+fn take_from(edit folder: DropFolder) -> List<Text>? {
+  :scanned(labels) = (with Scanner = edit folder { Scanner.take_scans() }) else return none
+  labels.map(label => label.utf8_lossy())
+}
+
+test "each new scan is given once, and none from before the folder was opened" {
+  drop("5.label", "old")
+  var folder = open_folder()
+  expect take_from(edit folder) == []
+
+  drop("1.label", "first\r\n")
+  drop("9.label", "second\n")
+  expect take_from(edit folder) == ["first", "second"]
+  expect take_from(edit folder) == []
+}
+
+test "a file isn't a scan until it's given a scan's name" {
+  drop("1.label.tmp", "half")
+  var folder = open_folder()
+  drop("2.label.tmp", "half")
+  expect take_from(edit folder) == []
+
+  drop("1.label", "whole")
+  expect take_from(edit folder) == ["whole"]
+}
+
+test "an old scan that goes away and comes back isn't new" {
+  drop("notes.txt", "")
+  drop("1.label", "old")
+  var folder = open_folder()
+  io.remove("scans/1.label")
+  expect take_from(edit folder) == []
+
+  drop("1.label", "old")
+  expect take_from(edit folder) == []
+}
+
+test "a file that's too large fails one check, and uses up the scans beside it" {
+  drop("0.label", "old")
+  var folder = open_folder()
+  drop("1.label", "x".repeat(8193))
+  drop("2.label", "beside it")
+  expect take_from(edit folder) is none
+
+  drop("3.label", "x".repeat(8192))
+  expect take_from(edit folder) == ["x".repeat(8192)]
+}
+
+test "a folder that's missing can't be opened" {
+  expect open_folder() fails io.Error { reason: :missing, .. }
+}
+
+test "no scan is given twice, whatever the disk does" {
+  drop("old.label", "old")
+  var folder = open_folder(), given = List<Text>()
+  simulate(() => {
+    for number in 1..=3 {
+      drop("{number}.label", "{number}")
+      if take_from(edit folder) is some(labels) { given.extend(labels) }
+    }
+  })
+
+  expect Set.of(given).size == given.size and not given.has("old")
+}
