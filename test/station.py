@@ -1,0 +1,99 @@
+#!/usr/bin/env python3
+"""Runs the built demo station against a real socket and a real drop folder."""
+import itertools
+import pathlib
+import socket
+import subprocess
+import sys
+import tempfile
+import threading
+
+sys.dont_write_bytecode = True
+sys.path.insert(0, "demo")
+from feeder_host import line_of, serve
+
+scan_numbers = itertools.count()
+
+
+class Station:
+    def __init__(self, program, sheet, scans, feeders):
+        self.scans = scans
+        self.listener = socket.create_server(("127.0.0.1", 0))
+        threading.Thread(target=serve, args=(self.listener, feeders), daemon=True).start()
+        port = str(self.listener.getsockname()[1])
+        self.process = subprocess.Popen(
+            [program, sheet, scans, "--port", port],
+            stdin=subprocess.PIPE, stdout=subprocess.PIPE, text=True, bufsize=1)
+        self.status = self.read_line()
+
+    def read_line(self):
+        return self.process.stdout.readline().rstrip("\n")
+
+    def expect(self, label, command, answer):
+        if label:
+            scan(self.scans, label)
+        print(command, file=self.process.stdin)
+        got, self.status = self.read_line(), self.read_line()
+        assert got.startswith(answer), f"{command}: {got}"
+
+    def finish(self):
+        self.process.stdin.close()
+        return self.process.wait(30)
+
+
+def scan(scans, label):
+    (scans / f"{next(scan_numbers)}.label").write_text(label)
+
+
+def run_a_shift(program, scans):
+    feeders = {"1": "F-100", "2": "F-999"}
+    resistor, capacitor = line_of("R10K", "A1", "5000"), line_of("C100N", "B1", "4000")
+    scan(scans, resistor)
+    station = Station(program, "demo/setup.csv", scans, feeders)
+    assert station.status == "waiting for [1, 2]"
+
+    expect = station.expect
+    expect(None, "load 1", "slot 1 blocked: scan the reel's label first")
+    expect(capacitor, "load 1", "slot 1 blocked: C100N is neither R10K nor one of its alternates")
+    expect(resistor.replace("5000", "5001"), "load 1", "slot 1 blocked: the label's check digits")
+    expect(resistor, "load 1", "slot 1 released: R10K from A1 on F-100")
+    expect(capacitor, "load 2", "slot 2 blocked: the feeder is F-999, and should be F-200")
+    del feeders["2"]
+    expect(capacitor, "load 2", "slot 2 blocked: there's no feeder in the slot")
+    feeders["2"] = "F-200"
+    expect(capacitor, "load 2", "slot 2 released: C100N from B1 on F-200")
+    assert station.status == "ready to run"
+
+    expect(line_of("R10K-B", "A2", "0"), "splice 1", "slot 1 blocked: the new reel is empty")
+    expect(line_of("R10K-B", "A3", "10"), "splice 1", "slot 1 released: R10K-B from A3 on F-100")
+
+    # The host first stops answering, and then stops listening.
+    port = station.listener.getsockname()[1]
+    station.listener.shutdown(socket.SHUT_RDWR)
+    station.listener.close()
+    unidentified = "slot 2 blocked: the feeder can't be identified"
+    with socket.create_server(("127.0.0.1", port)):
+        expect(capacitor, "load 2", f"{unidentified}: the host didn't reply in time")
+    expect(capacitor, "load 2", unidentified)
+    assert station.status == "waiting for [2]" and station.finish() == 1
+
+
+def set_up_a_large_machine(program, scans):
+    slots = range(1, 301)
+    sheet = scans / "sheet.csv"
+    sheet.write_text("slot,feeder,part,alternates\n" + "".join(
+        f"{n},F-{n},P{n},{';'.join(f'P{n}-{k}' for k in range(50))}\n" for n in slots))
+    for _ in range(5000):
+        scan(scans, "an old scan")
+
+    station = Station(program, sheet, scans, {str(n): f"F-{n}" for n in slots})
+    for n in slots:
+        station.expect(line_of(f"P{n}-49", f"R{n}", "1"), f"load {n}", f"slot {n} released")
+    assert station.finish() == 0
+
+
+with tempfile.TemporaryDirectory() as folder:
+    program = f"{folder}/station"
+    subprocess.run(["stet", "build", "demo/station.stet", "-o", program], check=True)
+    for check in (run_a_shift, set_up_a_large_machine):
+        check(program, pathlib.Path(tempfile.mkdtemp(dir=folder)))
