@@ -82,6 +82,9 @@ pub fn Job.blocked_slots(self) -> List<Slot> { @setup.slots().filter(slot => @is
 
 pub fn Job.is_ready(self) -> Bool {
   claim result == every slot in @setup.slots() { not @is_blocked(slot) }
+  claim if result {
+    every slot: Slot { @setup.get(slot) is none or not @is_blocked(slot) }
+  }
 
   @blocked_slots().is_empty()
 }
@@ -91,6 +94,7 @@ pub fn Job.is_ready(self) -> Bool {
 pub fn Job.load(edit self, slot: Slot) fails Refusal uses FeederHost, Scanner {
   claim @is_blocked(slot) == fails
   claim @differs_only_in(slot, old self)
+  claim Scanner.take_scans.calls.size == 1
   claim if @release(slot) is some(release) {
     was_just_seen(release) and @tape(slot) == [release.reel()]
   }
@@ -110,6 +114,7 @@ pub fn Job.splice(edit self, slot: Slot) fails Refusal uses FeederHost, Scanner 
 
   claim @is_blocked(slot) == fails
   claim @differs_only_in(slot, old self)
+  claim Scanner.take_scans.calls.size == 1
   claim if @release(slot) is some(release) {
     was_just_seen(release)
       and release.reel().quantity > 0

@@ -57,7 +57,11 @@ pub fn Setup.new(rows: [SlotSetup]) -> Setup fails SetupError {
 pub fn Setup.get(self, slot: Slot) -> read SlotSetup? { @rows.get(slot) }
 
 // Returns the job's slots, in the sheet's order.
-pub fn Setup.slots(self) -> List<Slot> { @rows.keys() }
+pub fn Setup.slots(self) -> List<Slot> {
+  claim every slot: Slot { result.has(slot) == (@get(slot) is not none) }
+
+  @rows.keys()
+}
 
 data SheetRow { slot: Slot, feeder: FeederId, part: PartNumber, alternates: Text }
 SheetRow is csv.Csv
