@@ -4,6 +4,7 @@
 - **What do the line's labels, protocol and setup sheets look like?** The spec gives none of them, so they were invented here. README.md describes each.
 - **Is one check digit a must?** A single decimal digit can't catch every misread letter, so a label ends in a pair, as an IBAN has. It's refused if either is wrong.
 - **May an empty reel be loaded?** The spec asks for a positive quantity only of a splice, so a first reel whose label says 0 is accepted.
+- **Should a scan expire?** A scan doesn't name its slot, and waits for the next check however long that takes. So a reel that's scanned and then put aside passes for the next one loaded, unless that's scanned too.
 
 ## Rules that must always hold
 1. A slot is never released unless the feeder, the slot it sits in and the reel's part all match the setup sheet for that slot.
@@ -12,7 +13,7 @@
 4. A label with a wrong check digit is never believed.
 5. Every slot starts blocked, and a check that fails for any reason leaves its slot blocked and the others as they were.
 6. Nothing but the package can make a release.
-7. A scan vouches for one check only, so an old scan never passes a new reel.
+7. A scan counts for one check only, so the last reel's scan never passes the next reel.
 
 ## Other rules
 - Of several scans that wait for one check, all have to be the same label.
