@@ -96,3 +96,16 @@ test "a scanner that doesn't answer properly releases nothing" {
   Scanner.take_scans.answer_next(each(:malformed, :timed_out, :cut_short(:scanned([label]))))
   expect job.load(1) fails :scanner_failed(_)
 }
+
+test "a check that's canceled at either wait says so" {
+  var job = new_job()
+  FeederHost.plug_in(1, "F-1")
+  Scanner.scan(reel_of("R10K"))
+  if each(true, false) {
+    Scanner.take_scans.answer_next(:canceled)
+  } else {
+    FeederHost.identify.answer_next(:canceled)
+  }
+
+  expect job.load(1) fails :canceled
+}
