@@ -48,6 +48,8 @@ pub unique type Job {
   // The reels on each loaded feeder's tape, oldest first. A refused splice leaves these in place,
   // so that the operator can try again with another reel.
   tapes: Map<Slot, List<Reel>>,
+  // The last check couldn't take its scans, so they may still be waiting.
+  has_missed_scans: Bool = false,
 }
   // No slot ever runs with a feeder or a part that the sheet doesn't give it.
   claim every slot, release in @releases {
@@ -95,6 +97,8 @@ pub fn Job.load(edit self, slot: Slot) fails Refusal uses FeederHost, Scanner {
   claim @is_blocked(slot) == fails
   claim @differs_only_in(slot, old self)
   claim Scanner.take_scans.calls.size == 1
+  claim @has_missed_scans == not Scanner.take_scans returned :scanned(_)
+  claim if old @has_missed_scans { fails }
   claim if @release(slot) is some(release) {
     was_just_seen(release) and @tape(slot) == [release.reel()]
   }
@@ -102,7 +106,7 @@ pub fn Job.load(edit self, slot: Slot) fails Refusal uses FeederHost, Scanner {
   claim if fails { @tape(slot).is_empty() }
 
   @unload(slot)
-  reel = scanned_reel()
+  reel = scanned_reel(edit @has_missed_scans)
   @releases[slot] = verify(@setup, slot, reel)
   @tapes[slot] = [reel]
 }
@@ -115,6 +119,8 @@ pub fn Job.splice(edit self, slot: Slot) fails Refusal uses FeederHost, Scanner 
   claim @is_blocked(slot) == fails
   claim @differs_only_in(slot, old self)
   claim Scanner.take_scans.calls.size == 1
+  claim @has_missed_scans == not Scanner.take_scans returned :scanned(_)
+  claim if old @has_missed_scans { fails }
   claim if @release(slot) is some(release) {
     was_just_seen(release)
       and release.reel().quantity > 0
@@ -126,7 +132,7 @@ pub fn Job.splice(edit self, slot: Slot) fails Refusal uses FeederHost, Scanner 
   claim if fails { @tape(slot) == tape_before or @tape(slot).is_empty() }
 
   _ = @releases.swap_remove(slot)
-  reel = scanned_reel()
+  reel = scanned_reel(edit @has_missed_scans)
   if @tape(slot).is_empty() { fail :not_loaded }
   release = verify(@setup, slot, reel) catch refusal {
     if refusal.shows_feeder_moved() { @unload(slot) }
@@ -144,7 +150,7 @@ pub fn Job.splice(edit self, slot: Slot) fails Refusal uses FeederHost, Scanner 
 // Blocks the slot until it's loaded again.
 pub fn Job.unload(edit self, slot: Slot) {
   claim @is_blocked(slot) and @tape(slot).is_empty()
-  claim @differs_only_in(slot, old self)
+  claim @differs_only_in(slot, old self) and @has_missed_scans == old @has_missed_scans
 
   _ = @releases.swap_remove(slot)
   _ = @tapes.swap_remove(slot)
@@ -152,7 +158,8 @@ pub fn Job.unload(edit self, slot: Slot) {
 
 // Uses up the waiting scans. A check does this before anything else can fail, since a scan that was
 // left behind would be taken for the next reel's.
-fn scanned_reel() -> Reel fails Refusal {
+fn scanned_reel(edit has_missed_scans: Bool) -> Reel fails Refusal {
+  may_be_old = replace(edit has_missed_scans, true)
   labels = match Scanner.take_scans() {
     :scanned(labels) => labels
     :failed(error) => fail :scanner_failed("{error}")
@@ -160,6 +167,11 @@ fn scanned_reel() -> Reel fails Refusal {
     :malformed => fail :scanner_failed("the call broke")
     :canceled => fail :canceled
   }
+
+  has_missed_scans = false
+
+  // The last check's scans can't be told from this one's, so the reel has to be scanned again.
+  if may_be_old { fail :no_scan }
 
   // A label that was scanned twice is harmless, but of two labels either might be the loaded
   // reel's.

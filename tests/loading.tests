@@ -1,4 +1,5 @@
 import feeders { FeederHost, Identity, Job, PartNumber, Scanner }
+import io
 import ./bench { new_job, reel_of }
 
 with feeders
@@ -108,4 +109,20 @@ test "a check that's canceled at either wait says so" {
   }
 
   expect job.load(1) fails :canceled
+}
+
+test "a scan that one check couldn't read doesn't pass the next" {
+  var job = new_job()
+  FeederHost.plug_in(1, "F-1")
+  Scanner.scan(reel_of("R10K"))
+  Scanner.take_scans.answer_next(
+    each(:failed(io.Error { path: ".", reason: :missing }), :timed_out, :malformed, :canceled)
+  )
+
+  if each(true, false) { expect job.load(1) fails _ } else { expect job.splice(1) fails _ }
+  job.unload(1)
+  expect job.load(1) fails :no_scan
+
+  Scanner.scan(reel_of("R10K"))
+  job.load(1)
 }

@@ -48,7 +48,7 @@ fn stage(check: Check) {
   }.label()
 
   Scanner.is_down = check.fault == :scanner_down
-  if check.fault is some(:scanner_down | :not_scanned) { return }
+  if check.fault == :not_scanned { return }
   Scanner.scan_label(if check.fault == :misread { label.replace("REEL", "RFEL") } else { label })
 }
 
@@ -69,18 +69,24 @@ fn ModelSlot.splice(edit self, check: Check) {
   }
 }
 
+// No scan counts in the check that follows one whose scanner was down.
+fn as_counted(check: Check, edit was_scanner_down: Bool) -> Check {
+  is_ignored = replace(edit was_scanner_down, check.fault == :scanner_down)
+  if is_ignored { Check { ..check, fault: :not_scanned } } else { check }
+}
+
 fn run_shift(steps: [Step]) {
-  var job = new_job(), model = List.filled(4, ModelSlot {})
+  var job = new_job(), model = List.filled(4, ModelSlot {}), was_scanner_down = false
   for step in steps {
     match step {
       :load(check) => {
         stage(check)
-        model[check.slot].load(check)
+        model[check.slot].load(as_counted(check, edit was_scanner_down))
         job.load(check.slot) catch _ { expect not model[check.slot].is_running }
       }
       :splice(check) => {
         stage(check)
-        model[check.slot].splice(check)
+        model[check.slot].splice(as_counted(check, edit was_scanner_down))
         job.splice(check.slot) catch _ { expect not model[check.slot].is_running }
       }
       :unload(slot) => {
@@ -116,5 +122,6 @@ test "every fault in a load or a splice is followed as the model says" {
   faults = Fault.all.map(fault => some(fault)) + [none]
   good = Check { slot: 1, part: :other_resistor, reel_number: 3, fault: none }
   check = Check { slot: 1, part: each(Part.all), reel_number: each(1, 2), fault: each(faults) }
-  run_shift(after_loading([each(Step.load(check), :splice(check)), :splice(good)]))
+  next = Check { ..good, reel_number: 4 }
+  run_shift(after_loading([each(Step.load(check), :splice(check)), :splice(good), :splice(next)]))
 }
