@@ -16,7 +16,7 @@
 7. A scan counts for one check only, so the last reel's scan never passes the next reel.
 
 ## Other rules
-- After a check that couldn't read the scans, the next one is refused as if nothing had been scanned, since its scan can't be told from one that was left behind. The operator scans once more.
+- After a check that couldn't read the scans, the next one is refused as if nothing had been scanned, since its scan can't be told from one that was left behind. The operator scans once more. The same goes for the first check after another folder has taken the drop folder's place, as when a share is mounted again.
 - Of several scans that wait for one check, all have to be the same label.
 - A slot that the job doesn't use is always blocked.
 - A reel is known by the id on its label, and can't be spliced onto a tape that already has it. The same id in two slots isn't noticed.

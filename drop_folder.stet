@@ -12,15 +12,21 @@ import ./feeders { Scanner }
 const max_scan_bytes = 8192
 const line_ending = ascii_set("\r\n")
 
-// A name is never forgotten, or a folder that looked empty for a moment, as a share does when it's
-// unmounted, would offer all of its old scans again.
-pub unique type DropFolder { folder: grants.Readable, used_names: Set<Text> }
+pub unique type DropFolder {
+  folder: grants.Readable,
+  // A name is never forgotten, or a folder that looked empty for a moment, as a share does when
+  // it's unmounted, would offer all of its old scans again.
+  used_names: Set<Text>,
+  // The folder that the last check listed, or none if it couldn't list one.
+  last_listed: io.Stat?,
+}
 
 // `folder` is the only place that it can read. The scans that are already there are never used,
 // since they may be of any reel.
 pub fn DropFolder.open(take folder: grants.Readable) -> DropFolder fails io.Error uses files.read {
+  last_listed = folder.stat(".")
   used_names = Set.of(scan_names(folder))
-  DropFolder { folder, used_names }
+  DropFolder { folder, used_names, last_listed }
 }
 
 pub DropFolder is Scanner {
@@ -34,13 +40,32 @@ pub DropFolder is Scanner {
 }
 
 fn DropFolder.read_new_scans(edit self) -> List<List<u8>> fails io.Error {
+  // No file is read twice, or after a check that couldn't list the folder.
+  claim before grants.Readable.read(_, name) {
+    not (old @used_names).has(name) and old @last_listed is not none
+  }
+
+  claim every name in old @used_names { @used_names.has(name) }
+  claim every scan_names returned names { names.all(name => @used_names.has(name)) }
+  claim @last_listed is none or scan_names returned _
+
+  listed_before = @last_listed.take()
+  listed_now = @folder.stat(".")
   new_names = scan_names(@folder).filter(name => not @used_names.has(name))
+  @last_listed = listed_now
 
   // All are used up before any is read, so that one bad file doesn't leave the rest for later.
   @used_names.extend(new_names)
+
+  // Unless the last check listed this same folder, these may be the scans that were meant for it.
+  if not is_same_folder(listed_before, listed_now) { return [] }
   new_names.map(name => copy @folder.read(name, max_scan_bytes).trim_chars(line_ending))
 }
 
 fn scan_names(folder: grants.Readable) -> List<Text> fails io.Error {
   folder.list_names(".").filter(name => name.ends_with(".label"))
+}
+
+fn is_same_folder(a: io.Stat?, b: io.Stat?) -> Bool {
+  a is some(first) and b is some(second) and first.is_same_file(second)
 }

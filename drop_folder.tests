@@ -56,6 +56,37 @@ test "a file that's too large fails one check, and uses up the scans beside it" 
   expect take_from(edit folder) == ["x".repeat(8192)]
 }
 
+test "a scan that was waiting when the folder couldn't be listed is never given" {
+  drop("0.label", "old")
+  var folder = open_folder()
+  drop("1.label", "missed")
+  io.rename("scans", "away")
+  for _ in 0..each(1, 2) { expect take_from(edit folder) is none }
+
+  io.rename("away", "scans")
+  expect take_from(edit folder) == []
+
+  drop("2.label", "new")
+  expect take_from(edit folder) == ["new"]
+}
+
+// An empty folder takes its place, as when a share is unmounted.
+test "a scan that was waiting while another folder stood in is never given" {
+  io.make_folders("scans")
+  var folder = open_folder()
+  drop("1.label", "missed")
+  io.rename("scans", "away")
+  io.make_folders("scans")
+  expect take_from(edit folder) == []
+
+  _ = io.remove_folder_if_empty("scans")
+  io.rename("away", "scans")
+  expect take_from(edit folder) == []
+
+  drop("2.label", "new")
+  expect take_from(edit folder) == ["new"]
+}
+
 test "a folder that's missing can't be opened" {
   expect open_folder() fails io.Error { reason: :missing, .. }
 }

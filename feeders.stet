@@ -37,7 +37,8 @@ pub port FeederHost {
 }
 
 pub port Scanner {
-  // Returns the labels that were scanned since the last call. No scan may be returned twice.
+  // Returns the labels that were scanned since the last call. No scan may be returned twice, or
+  // kept back by a call that succeeds.
   take_scans() within 30s -> scanned(List<List<u8>>) | failed(io.Error)
 }
 

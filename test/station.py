@@ -78,6 +78,25 @@ def run_a_shift(program, scans):
     assert station.status == "waiting for [2]" and station.finish() == 1
 
 
+def lose_the_folder(program, folder):
+    sheet, scans, away = folder / "sheet.csv", folder / "scans", folder / "away"
+    sheet.write_text("slot,feeder,part,alternates\n1,F-1,R10K,\n2,F-2,R10K,\n")
+    scans.mkdir()
+    station = Station(program, sheet, scans, {"1": "F-1", "2": "F-2"})
+
+    # The folder is first missing, and then an empty one stands in, as under a share.
+    for has_stand_in, answer in ((False, "the scans can't be read"), (True, "scan the reel's")):
+        scan(scans, line_of("R10K", "A1", "5000"))
+        scans.rename(away)
+        if has_stand_in:
+            scans.mkdir()
+        station.expect(None, "load 1", f"slot 1 blocked: {answer}")
+        away.rename(scans)
+        station.expect(None, "load 2", "slot 2 blocked: scan the reel's label first")
+        station.expect(line_of("R10K", "A2", "5000"), "load 2", "slot 2 released: R10K from A2")
+    assert station.status == "waiting for [1]" and station.finish() == 1
+
+
 def set_up_a_large_machine(program, scans):
     slots = range(1, 301)
     sheet = scans / "sheet.csv"
@@ -95,5 +114,5 @@ def set_up_a_large_machine(program, scans):
 with tempfile.TemporaryDirectory() as folder:
     program = f"{folder}/station"
     subprocess.run(["stet", "build", "demo/station.stet", "-o", program], check=True)
-    for check in (run_a_shift, set_up_a_large_machine):
+    for check in (run_a_shift, lose_the_folder, set_up_a_large_machine):
         check(program, pathlib.Path(tempfile.mkdtemp(dir=folder)))

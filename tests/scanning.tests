@@ -1,0 +1,73 @@
+// Runs jobs on a real DropFolder, over a fake disk.
+
+import feeders { FakeFeederHost, FeederHost, Job, ReelId, Scanner, Setup }
+import grants
+import io
+import system { Disk, FakeDisk, Fs }
+import unix { FileControl, FileInfo }
+import feeders/drop_folder { DropFolder }
+import ./bench { reel_of }
+
+with FeederHost = FakeFeederHost {}, Fs, Disk, FileInfo, FileControl = FakeDisk.new()
+
+// Both slots take the same part, so a scan that's left over from one would release the other.
+fn twin_job() -> Job {
+  for slot in 1..=2 { FeederHost.plug_in(slot, "F") }
+  Job.new(Setup.parse("slot,feeder,part,alternates\n1,F,R10K,\n2,F,R10K,\n"))
+}
+
+fn open_folder() -> DropFolder {
+  io.make_folders("scans")
+  DropFolder.open(grants.readable("scans"))
+}
+
+fn scan(id: ReelId) {
+  Fs.write_file("scans/{id}.label", reel_of("R10K", id).label())
+}
+
+test "a scan that was missed while the folder was away releases no other slot, in any job" {
+  var job = twin_job()
+  with Scanner = open_folder() {
+    scan("A1")
+    io.rename("scans", "away")
+    expect job.load(1) fails :scanner_failed(_)
+
+    io.rename("away", "scans")
+    if each(false, true) { job = twin_job() }
+    expect job.load(2) fails :no_scan
+
+    scan("A2")
+    job.load(2)
+    expect job.tape(2) == [reel_of("R10K", "A2")]
+  }
+}
+
+test "whatever fails, a slot that wasn't scanned for is never released" {
+  var job = twin_job()
+  with Scanner = open_folder() {
+    simulate(() => {
+      scan("A1")
+      job.load(1) catch _ {}
+      expect job.load(2) fails _
+    })
+
+    // Once the faults are over, it takes two scans at most to get going again.
+    scan("A2")
+    job.load(2) catch _ {
+      scan("A3")
+      job.load(2)
+    }
+
+    expect job.release(2) is some(release) and release.reel().id != "A1"
+  }
+}
+
+test "a check that finds no feeder still uses up its scan" {
+  var job = twin_job()
+  with Scanner = open_folder() {
+    scan("A1")
+    FeederHost.identify.answer_next(each(:empty, :unreachable("down"), :garbled))
+    expect job.load(1) fails :no_feeder | :host_failed(_)
+    expect job.load(2) fails :no_scan
+  }
+}
