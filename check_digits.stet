@@ -13,6 +13,9 @@ fn check_value(bytes: [u8]) -> Int {
 
 // Returns the fields as one line, with a semicolon after each and then the check digits.
 pub fn line_of(fields: [Str]) -> Text {
+  claim if fields.join(";").bytes.all(byte => byte is ' '..='~') { is_line(result) }
+  claim fields_in(result) == fields.join(";").bytes.parts(';')
+
   body = "{fields.join(";")};"
   "{body}{check_value(body).zero_pad(2)}"
 }
@@ -28,7 +31,10 @@ pub fn has_right_digits(line: [u8]) -> Bool {
 
 // Returns a line's fields without its check digits, or none if those are wrong or missing.
 pub fn fields_of(line: [u8]) -> List<Text>? {
-  claim if result is not none { is_intact(line) }
+  claim (result is not none) == is_line(line)
+  claim if result is some(fields) {
+    fields.size == fields_in(line).size and every i, field in fields { field == fields_in(line)[i] }
+  }
 
   if not has_right_digits(line) { return none }
   body = try line[..line.size - 2].strip_suffix(";")
@@ -49,6 +55,14 @@ pub spec fn is_intact(line: [u8]) -> Bool {
     and value_of(line[..line.size - 2])
       == (Int(line[line.size - 2]) - '0') * 10 + (Int(line[line.size - 1]) - '0')
 }
+
+// The check digits are right, and are a field of their own.
+pub spec fn is_line(line: [u8]) -> Bool {
+  is_intact(line) and line.size >= 3 and line[line.size - 3] == ';'
+}
+
+// What stands between the semicolons, byte for byte, up to the check digits.
+pub spec fn fields_in(line: [u8]) -> List<List<u8>> { line[..max(line.size - 3, 0)].parts(';') }
 
 pub spec fn differs_only_at(a: [u8], b: [u8], at: Int) -> Bool {
   a.size == b.size

@@ -6,7 +6,6 @@ pub module
 must only panic explicitly
 
 import io
-import ./check_digits
 import ./names
 import ./reels
 import ./refusals
@@ -206,9 +205,7 @@ spec fn was_just_seen(release: Release) -> Bool {
       and identity.feeder == release.feeder())
     and (last Scanner.take_scans returned :scanned(labels)
       and labels.size > 0
-      and every label in labels {
-        check_digits.is_intact(label) and Reel.from_label(label) == release.reel()
-      })
+      and every label in labels { release.reel().is_named_by(label) })
 }
 
 spec fn Job.differs_only_in(self, slot: Slot, before: Job) -> Bool {

@@ -20,6 +20,10 @@ pub LabelError is Shown {
 // Reads a label, which is PART;REEL;QUANTITY; and then its check digits.
 pub fn Reel.from_label(label: [u8]) -> Reel fails LabelError {
   claim if not check_digits.is_intact(label) { fails :wrong_check_digits }
+  claim if succeeds { result.is_named_by(label) }
+  claim every reel: Reel {
+    if reel.is_named_by(label) { succeeds and result == reel }
+  }
 
   fields = check_digits.fields_of(label) else fail :wrong_check_digits
   [part, id, quantity] = fields else fail :not_a_label
@@ -31,4 +35,17 @@ pub fn Reel.from_label(label: [u8]) -> Reel fails LabelError {
 }
 
 // Returns the text to print on this reel's label.
-pub fn Reel.label(self) -> Text { check_digits.line_of(["{@part}", "{@id}", "{@quantity}"]) }
+pub fn Reel.label(self) -> Text {
+  claim @is_named_by(result)
+
+  check_digits.line_of(["{@part}", "{@id}", "{@quantity}"])
+}
+
+// The label has right check digits, and spells exactly this reel's part, id and quantity.
+pub spec fn Reel.is_named_by(self, label: [u8]) -> Bool {
+  check_digits.is_line(label)
+    and check_digits.fields_in(label) is [part, id, quantity]
+    and part == Text(@part).bytes
+    and id == Text(@id).bytes
+    and quantity.parse_digits(10) == @quantity
+}

@@ -4,6 +4,11 @@ test "a label gives its reel's part, id and quantity" {
   expect Reel.from_label("R10K;REEL-1;5000;92") == sample
 }
 
+test "a label's names keep their case, their inner spaces and their leading zeros" {
+  label = check_digits.line_of(["r10K  b", "007a", "0050"])
+  expect Reel.from_label(label) == Reel { part: "r10K  b", id: "007a", quantity: 50 }
+}
+
 test "a label reads back as it was printed" (quantity: Quantity) {
   reel = Reel { part: each<PartNumber>("A", "LG R971-KN-1", "BAV99,215"), id: "~!", quantity }
   expect Reel.from_label(reel.label()) == reel
