@@ -31,6 +31,10 @@ pub fn DropFolder.open(take folder: grants.Readable) -> DropFolder fails io.Erro
 
 pub DropFolder is Scanner {
   fn take_scans(edit self) -> Scanner.take_scans uses files.read {
+    claim if result is :scanned(labels) {
+      every label in labels { was_read(label) }
+    }
+
     labels = @read_new_scans() catch error {
       return if error.reason is :canceled { :canceled } else { :failed(error) }
     }
@@ -47,6 +51,10 @@ fn DropFolder.read_new_scans(edit self) -> List<List<u8>> fails io.Error {
 
   claim every name in old @used_names { @used_names.has(name) }
   claim every scan_names returned names { names.all(name => @used_names.has(name)) }
+  claim if succeeds {
+    every label in result { was_read(label) }
+  }
+
   claim @last_listed is none or scan_names returned _
 
   listed_before = @last_listed.take()
@@ -68,4 +76,9 @@ fn scan_names(folder: grants.Readable) -> List<Text> fails io.Error {
 
 fn is_same_folder(a: io.Stat?, b: io.Stat?) -> Bool {
   a is some(first) and b is some(second) and first.is_same_file(second)
+}
+
+// One of the folder's files held this label, with nothing else but its line ending.
+spec fn was_read(label: [u8]) -> Bool {
+  any grants.Readable.read returned contents { label == contents.trim_chars(line_ending) }
 }

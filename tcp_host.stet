@@ -6,7 +6,7 @@ must only panic explicitly
 
 import grants
 import net { Net }
-import ./feeders { FeederHost, Slot }
+import ./feeders { FeederHost, Identity, Slot }
 import ./protocol
 
 pub unique type TcpHost { peer: grants.Peer }
@@ -17,6 +17,9 @@ pub fn TcpHost.new(take peer: grants.Peer) -> TcpHost { TcpHost { peer } }
 pub TcpHost is FeederHost {
   // Each question has its own connection, so a late reply can't be taken for the next one's.
   fn identify(self, slot: Slot) -> FeederHost.identify uses network {
+    claim before Net.write(_, message) { protocol.asks_about(message, slot) }
+    claim if result is :found(identity) { Net.write returned :sent and was_received(identity) }
+
     connection = @peer.connect() catch error {
       return if error is :canceled | :timed_out { :canceled } else { :unreachable("{error}") }
     }
@@ -36,6 +39,8 @@ fn ask_about(slot: Slot, connection: net.Conn) -> FeederHost.identify {
 }
 
 fn read_reply(connection: net.Conn) -> FeederHost.identify {
+  claim if result is :found(identity) { was_received(identity) }
+
   var received = List<u8>()
   while received.size < protocol.max_message_bytes {
     match Net.read(connection, edit received, protocol.max_message_bytes - received.size) {
@@ -51,4 +56,12 @@ fn read_reply(connection: net.Conn) -> FeederHost.identify {
   }
 
   :garbled
+}
+
+// The first line that came over the connection spells this identity.
+spec fn was_received(identity: Identity) -> Bool {
+  any Net.read(_, received, _) returned :ok(_) {
+    received.find('\n') is some(end)
+      and protocol.identifies(received[..end].strip_suffix("\r") else received[..end], identity)
+  }
 }

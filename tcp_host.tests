@@ -1,5 +1,4 @@
 import ./check_digits
-import ./feeders { Identity }
 
 with Net = grants.FakePeer {}
 
@@ -16,6 +15,11 @@ test "it asks about the slot, reads a reply that comes in pieces, and hangs up" 
   expect ask() == :found(f_100)
   expect Net.sent == "WHO;7;21\n".bytes
   expect Net.open == 0
+}
+
+test "a feeder's id comes off the wire as it was sent" {
+  Net.incoming = concat([check_digits.line_of(["FEEDER", "f-007  B", "07"]), "\n"])
+  expect ask() == :found(Identity { feeder: "f-007  B", slot: 7 })
 }
 
 test "a reply without its line ending isn't believed" {
