@@ -2,6 +2,7 @@
 
 import csv
 import ./names { FeederId, PartNumber, Slot }
+import ./sheets
 
 pub data SlotSetup {
   slot: Slot,
@@ -63,29 +64,8 @@ pub fn Setup.slots(self) -> List<Slot> {
   @rows.keys()
 }
 
-data SheetRow { slot: Slot, feeder: FeederId, part: PartNumber, alternates: Text }
-SheetRow is csv.Csv
-
 // Reads a sheet in CSV, with the columns slot, feeder, part and alternates.
 pub fn Setup.parse(sheet: Str) -> Setup fails SetupError {
-  rows = csv.decode<SheetRow>(sheet, ',', csv.RecordOptions { trim_cells: true }) catch e {
-    fail :unreadable("{e}")
-  }
-
-  Setup.new(rows.map(row => SlotSetup {
-    slot: row.slot,
-    feeder: row.feeder,
-    part: row.part,
-    alternates: parse_alternates(row),
-  }))
-}
-
-fn parse_alternates(row: SheetRow) -> List<PartNumber> fails SetupError {
-  var alternates = List<PartNumber>()
-  for item in row.alternates.split(';') {
-    if item.is_blank() { continue }
-    alternates.push(PartNumber.of(item.trim()) else fail :bad_alternate(row.slot))
-  }
-
-  alternates
+  rows = sheets.read_rows(sheet) catch csv.ParseError(e) { fail :unreadable("{e}") }
+  Setup.new(rows)
 }

@@ -9,7 +9,11 @@ cd "$station"
 mkdir src
 echo 'stet 55' > package.stet
 echo 'fn main() {}' > src/main.stet
-stet add "$package" line/feeders
+stet add "$package" line/feeders > add.log 2>&1 || { cat add.log; exit 1; }
+
+# Nobody who adds the package is warned that it could panic or hang.
+if grep -i 'unproved\|panic' add.log; then exit 1; fi
+
 echo '  may use files.read, network' >> package.stet
 
 # The demo builds with just the grants that README.md gives, and no trust.
