@@ -36,6 +36,11 @@ pub SetupError is Shown {
 }
 
 pub fn Setup.new(rows: [SlotSetup]) -> Setup fails SetupError {
+  claim succeeds
+    == (rows.size > 0 and every i in 0..rows.size {
+      every j in 0..i { rows[i].slot != rows[j].slot }
+    })
+
   claim if succeeds {
     every row in rows { result.get(row.slot) == row }
   }
@@ -45,7 +50,16 @@ pub fn Setup.new(rows: [SlotSetup]) -> Setup fails SetupError {
   }
 
   var by_slot = Map<Slot, SlotSetup>()
-  for row in rows {
+  for at, row in rows {
+    invariant every slot, kept in by_slot {
+      kept.slot == slot and any i in 0..at { rows[i] == kept }
+    }
+
+    invariant every i in 0..at { by_slot.get(rows[i].slot) == rows[i] }
+    invariant every i in 0..at {
+      every j in 0..i { rows[i].slot != rows[j].slot }
+    }
+
     if by_slot.has(row.slot) { fail :repeated_slot(row.slot) }
     by_slot[row.slot] = row
   }
@@ -66,6 +80,21 @@ pub fn Setup.slots(self) -> List<Slot> {
 
 // Reads a sheet in CSV, with the columns slot, feeder, part and alternates.
 pub fn Setup.parse(sheet: Str) -> Setup fails SetupError {
+  // No row is changed or made up, and none is left out.
+  spec headings = sheets.headings_in(sheet)
+
+  claim if succeeds {
+    every _, row in result.rows {
+      any cells in sheets.rows_in(sheet) { sheets.spells_row(headings, cells, row) }
+    }
+  }
+
+  claim if succeeds {
+    every cells in sheets.rows_in(sheet) {
+      any _, row in result.rows { sheets.spells_row(headings, cells, row) }
+    }
+  }
+
   rows = sheets.read_rows(sheet) catch csv.ParseError(e) { fail :unreadable("{e}") }
   Setup.new(rows)
 }

@@ -13,6 +13,8 @@ const padding = ascii_set(" \t")
 data Columns { slot: Size, feeder: Size, part: Size, alternates: Size }
 
 internal fn read_rows(sheet: Str) -> List<SlotSetup> fails SetupError | csv.ParseError {
+  claim if succeeds { spells_rows(headings_in(sheet), rows_in(sheet), result) }
+
   var reader = csv.named_reader(sheet, ','), rows = List<SlotSetup>()
   columns = Columns {
     slot: find_column(reader.names, "slot"),
@@ -21,16 +23,31 @@ internal fn read_rows(sheet: Str) -> List<SlotSetup> fails SetupError | csv.Pars
     alternates: find_column(reader.names, "alternates"),
   }
 
+  spec table = cells_in(sheet)
+  prove bytes_of(reader.names) == table[0]
+  spec var done = 1
   while reader.next() {
+    invariant 1 <= done <= table.size
+    invariant csv.table_of(reader.remaining(), ',') == table[done..]
+    invariant spells_rows(table[0], table[1..done].filter(is_filled), rows)
+
+    prove bytes_of(reader.row) == table[done]
+    spec done += 1
+
     // This is how a spreadsheet saves a blank row.
     if reader.row.all(cell => cell.is_empty()) { continue }
     rows.push(read_row(reader.row, columns, reader.line))
+    prove spells_row(table[0], table[done - 1], rows[rows.size - 1])
   }
 
   rows
 }
 
 fn find_column(headings: [Text], name: Str) -> Size fails SetupError {
+  claim if succeeds {
+    result < headings.size and column_of(name, bytes_of(headings)) == result
+  }
+
   at = headings.find_where(heading => heading.trim_chars(padding) == name)
     else fail :unreadable("it has no {name} column")
 
@@ -59,6 +76,8 @@ fn read_row(cells: [Text], columns: Columns, line: Int) -> SlotSetup fails Setup
 
 // A spreadsheet may write 5 as 5.0, but in some countries 5.000 is five thousand.
 fn read_slot(cell: Str) -> Slot? {
+  claim if result is some(slot) { spells_slot(cell, slot) }
+
   (whole, fraction) = cell.cut('.')
   if fraction is some(zeros) {
     if zeros.size is 0 | 3 or zeros.bytes.any(byte => byte != '0') { return none }
@@ -68,6 +87,8 @@ fn read_slot(cell: Str) -> Slot? {
 }
 
 fn read_alternates(cell: Str) -> List<PartNumber>? {
+  claim if result is some(alternates) { spells_alternates(cell, alternates) }
+
   var alternates = List<PartNumber>()
   for item in cell.split(';') {
     if PartNumber.of(item.trim()) is some(part) {
@@ -78,4 +99,55 @@ fn read_alternates(cell: Str) -> List<PartNumber>? {
   }
 
   alternates
+}
+
+// The sheet's cells, row by row, as the csv library defines them.
+spec fn cells_in(sheet: [u8]) -> List<List<List<u8>>> {
+  csv.table_of(csv.without_bom(sheet, true), ',')
+}
+
+pub spec fn headings_in(sheet: [u8]) -> List<List<u8>> { cells_in(sheet).first() else [] }
+
+// The rows below the headings, apart from those with nothing in them.
+pub spec fn rows_in(sheet: [u8]) -> List<List<List<u8>>> {
+  table = cells_in(sheet)
+  if table.size == 0 { [] } else { table[1..].filter(is_filled) }
+}
+
+spec fn bytes_of(cells: [Text]) -> List<List<u8>> { cells.map(cell => cell.bytes) }
+
+spec fn is_filled(cells: [List<u8>]) -> Bool { cells.any(cell => cell.size > 0) }
+
+pub spec fn spells_rows(headings: [List<u8>], table: [List<List<u8>>], rows: [SlotSetup]) -> Bool {
+  rows.size == table.size and every at, row in rows { spells_row(headings, table[at], row) }
+}
+
+// The cells give exactly this slot, feeder, part and alternates, under the headings of those names.
+pub spec fn spells_row(headings: [List<u8>], cells: [List<u8>], row: SlotSetup) -> Bool {
+  opaque
+  spells_slot(cell_under("slot", headings, cells).trim_chars(padding), row.slot)
+    and cell_under("feeder", headings, cells).trim_chars(padding) == Text(row.feeder).bytes
+    and cell_under("part", headings, cells).trim_chars(padding) == Text(row.part).bytes
+    and spells_alternates(cell_under("alternates", headings, cells), row.alternates)
+}
+
+spec fn column_of(name: [u8], headings: [List<u8>]) -> Int? {
+  headings.find_where(heading => heading.trim_chars(padding) == name)
+}
+
+spec fn cell_under(name: [u8], headings: [List<u8>], cells: [List<u8>]) -> List<u8> {
+  at = column_of(name, headings) else return []
+  cells.get(at) else []
+}
+
+spec fn spells_slot(cell: [u8], slot: Slot) -> Bool {
+  (whole, fraction) = cell.cut('.')
+  parsed_int(whole) == slot and every byte in (fraction else "") { byte == '0' }
+}
+
+// A part is an alternate exactly when it stands between the cell's semicolons.
+spec fn spells_alternates(cell: [u8], alternates: [PartNumber]) -> Bool {
+  every part: PartNumber {
+    alternates.has(part) == any item in cell.parts(';') { item.trim() == Text(part).bytes }
+  }
 }
