@@ -66,7 +66,8 @@ pub unique type Job {
 
 pub fn Job.new(take setup: Setup) -> Job {
   claim identical(result.setup, setup)
-  claim every slot: Slot { result.is_blocked(slot) }
+  claim every slot: Slot { result.is_blocked(slot) and result.tape(slot).is_empty() }
+  claim not result.has_missed_scans
 
   Job { setup, releases: Map(), tapes: Map() }
 }
@@ -80,7 +81,13 @@ pub fn Job.is_blocked(self, slot: Slot) -> Bool { @release(slot) is none }
 pub fn Job.tape(self, slot: Slot) -> [Reel] { @tapes.get(slot) else return [] }
 
 // Returns the job's slots that are still blocked, in the sheet's order.
-pub fn Job.blocked_slots(self) -> List<Slot> { @setup.slots().filter(slot => @is_blocked(slot)) }
+pub fn Job.blocked_slots(self) -> List<Slot> {
+  claim every slot: Slot {
+    result.has(slot) == (@setup.get(slot) is not none and @is_blocked(slot))
+  }
+
+  @setup.slots().filter(slot => @is_blocked(slot))
+}
 
 pub fn Job.is_ready(self) -> Bool {
   claim result == every slot in @setup.slots() { not @is_blocked(slot) }
@@ -105,6 +112,12 @@ pub fn Job.load(edit self, slot: Slot) fails Refusal uses FeederHost, Scanner {
 
   claim if fails { @tape(slot).is_empty() }
 
+  // A good reel is only ever refused for what the host says of its feeder.
+  claim FeederHost.identify.calls.size <= 1
+  claim every reel: Reel {
+    succeeds or not (old self).was_offered(reel, slot) or @was_feeder_in_doubt(slot)
+  }
+
   @unload(slot)
   reel = scanned_reel(edit @has_missed_scans)
   @releases[slot] = verify(@setup, slot, reel)
@@ -123,13 +136,21 @@ pub fn Job.splice(edit self, slot: Slot) fails Refusal uses FeederHost, Scanner 
   claim if old @has_missed_scans { fails }
   claim if @release(slot) is some(release) {
     was_just_seen(release)
-      and release.reel().quantity > 0
-      and tape_before.size > 0
-      and (every earlier in tape_before { earlier.id != release.reel().id })
+      and can_continue(tape_before, release.reel())
       and @tape(slot) == tape_before + [release.reel()]
   }
 
-  claim if fails { @tape(slot) == tape_before or @tape(slot).is_empty() }
+  claim if fails {
+    @tape(slot) == if @has_feeder_moved(slot) { [] } else { tape_before }
+  }
+
+  // A good reel is only ever refused for what the host says of its feeder.
+  claim FeederHost.identify.calls.size <= 1
+  claim every reel: Reel {
+    succeeds
+      or not ((old self).was_offered(reel, slot) and can_continue(tape_before, reel))
+      or @was_feeder_in_doubt(slot)
+  }
 
   _ = @releases.swap_remove(slot)
   reel = scanned_reel(edit @has_missed_scans)
@@ -199,13 +220,45 @@ fn verify(setup: Setup, slot: Slot, reel: Reel) -> Release fails Refusal {
 
 // The release is of the feeder that has just answered, and of the only label that was just scanned.
 spec fn was_just_seen(release: Release) -> Bool {
-  (last FeederHost.identify(asked) returned :found(identity)
-      and asked == release.slot()
-      and identity.slot == release.slot()
-      and identity.feeder == release.feeder())
-    and (last Scanner.take_scans returned :scanned(labels)
-      and labels.size > 0
-      and every label in labels { release.reel().is_named_by(label) })
+  was_found(release.feeder(), release.slot()) and was_scanned(release.reel())
+}
+
+spec fn was_found(feeder: FeederId, slot: Slot) -> Bool {
+  last FeederHost.identify(asked) returned :found(identity)
+    and asked == slot
+    and identity.slot == slot
+    and identity.feeder == feeder
+}
+
+spec fn was_scanned(reel: Reel) -> Bool {
+  last Scanner.take_scans returned :scanned(labels)
+    and labels.size > 0
+    and every label in labels { label == labels[0] and reel.is_named_by(label) }
+}
+
+// This reel's scan counts for the check, and its part is one that the sheet gives the slot.
+spec fn Job.was_offered(self, reel: Reel, slot: Slot) -> Bool {
+  was_scanned(reel)
+    and not @has_missed_scans
+    and @setup.get(slot) is some(row)
+    and (reel.part == row.part or row.alternates.has(reel.part))
+}
+
+spec fn can_continue(tape: [Reel], reel: Reel) -> Bool {
+  tape.size > 0 and reel.quantity > 0 and every earlier in tape { earlier.id != reel.id }
+}
+
+// The host was asked about the slot, and didn't answer that the right feeder is in it.
+spec fn Job.was_feeder_in_doubt(self, slot: Slot) -> Bool {
+  FeederHost.identify(slot) called
+    and @setup.get(slot) is some(row)
+    and not was_found(row.feeder, slot)
+}
+
+// The host did answer, and the right feeder isn't in the slot.
+spec fn Job.has_feeder_moved(self, slot: Slot) -> Bool {
+  (FeederHost.identify returned :empty or FeederHost.identify returned :found(_))
+    and @was_feeder_in_doubt(slot)
 }
 
 spec fn Job.differs_only_in(self, slot: Slot, before: Job) -> Bool {
