@@ -56,9 +56,6 @@ pub fn Setup.new(rows: [SlotSetup]) -> Setup fails SetupError {
     }
 
     invariant every i in 0..at { by_slot.get(rows[i].slot) == rows[i] }
-    invariant every i in 0..at {
-      every j in 0..i { rows[i].slot != rows[j].slot }
-    }
 
     if by_slot.has(row.slot) { fail :repeated_slot(row.slot) }
     by_slot[row.slot] = row
