@@ -36,7 +36,7 @@ fn main() {
 | `job.is_blocked(slot)`, `job.blocked_slots()`, `job.is_ready()` | Say what's still blocked. |
 | `job.tape(slot)` | Lists the reels that were accepted on the slot's tape. |
 
-A job isn't saved, so after a restart every slot is blocked. The host has 5 seconds to answer, and the folder 30.
+A job isn't saved, so after a restart every slot is blocked. The host has 5 seconds to answer, and the folder 30. Give each job a newly opened `DropFolder`, so that no scan is left over from the last job.
 
 Your tests get a fake host and a fake scanner by saying `with feeders`. feeders.fakes has the rest of what they can do.
 
@@ -71,16 +71,28 @@ In another terminal, scan a reel with `echo 'R10K;A1;5000;84' > tmp/scans/1.labe
 - **The protocol** is one question and one reply for each TCP connection. Each is a line of at most 1,024 bytes, with check digits as on a label. `WHO;7;21` asks about slot 7. The reply is the feeder's id and the slot that it says it's in, as in `FEEDER;F-100;7;54`, or `EMPTY;55`.
 
 ## What's proved
-- A slot is released only if the feeder that just answered is the setup's, says that it's in that slot, and the reel that was just scanned has an acceptable part.
+Checks:
+- A slot is released only if the feeder that just answered is the setup's, says that it's in that slot, and the label that was just scanned spells an acceptable part.
 - A part is acceptable exactly when it's the slot's part or one of its alternates. No other part is ever accepted onto a tape.
-- A splice is accepted only on a loaded slot, and only for a reel that has a positive quantity and isn't on that tape already.
-- A label or a reply with wrong check digits is refused, and misreading any one character of a good one makes its digits wrong.
+- A splice is accepted only on a loaded slot, and only for a reel that has a positive quantity and isn't on that tape already. A refused splice forgets the tape exactly when the host said that the right feeder isn't in the slot.
+- A load or a splice that meets those rules goes through, as long as the scanner and the host answer, the waiting scans are all the same label, and the check before it could read its scans.
+- Each check asks for the scans exactly once. If it doesn't get them, the job's next check is refused.
 - Every slot starts blocked. A load or a splice leaves its slot blocked exactly when it fails, and changes no other slot. A job is ready exactly when none of its slots is blocked.
 
-The proofs take the word of whatever provides `FeederHost` and `Scanner`, which the station chooses.
+Names:
+- A release has the part, the reel id and the quantity that its label spells, with the names byte for byte. Every well-formed label is read, and `reel.label()` prints one that reads back.
+- A label or a reply with wrong check digits is refused, and misreading any one character of a good one makes its digits wrong.
+- `TcpHost` asks about the slot that it's given, and reports a feeder only with the id and the slot that the first line of its reply spells.
+- If a sheet is accepted, the setup has each of its rows that isn't blank, and no others. Each has the slot, the feeder, the part and the alternates that stand under those headings, less the white space around them.
+- `DropFolder` gives only what it has just read from a file, less the line ending. It reads no file that an earlier check listed, and none at all in the check after one that couldn't list the folder.
+
+No index, sum or conversion in the package's own code can panic.
+
+The proofs stop at the ports. They take the word of whatever provides `FeederHost` and `Scanner`, which the station chooses, and of the disk and the network behind those. They also rely on the claims of Stet's own libraries, such as how csv cuts a sheet into cells.
 
 ## What's only tested
-- That a good load or splice goes through, and when a tape is forgotten. Both are compared with a model.
-- Reading a sheet's CSV, and the fields of a label or a reply.
-- The TCP client, and that the drop folder gives each scan once. Both run under simulated faults, and against a real socket and folder.
-- That the compiler refuses a station that tries to make, copy or keep a release.
+- Which reason a refusal gives. It's compared with a model.
+- That a good sheet is accepted, and which bad ones are refused. The reader is compared with a plain one.
+- That `TcpHost` gets a good reply through, and gives up on a bad one.
+- That `DropFolder` finds every new scan, ignores those from before it was opened, and notices when another folder has stood in for its own. So the rule that a scan counts for one check only is partly proved and partly tested. Both providers run under simulated faults, and against a real socket and folder.
+- That the compiler refuses a station that tries to make, copy or keep a release, and that `stet add` warns of no guard.
