@@ -1,4 +1,5 @@
 import system { Disk, FakeDisk, Fs }
+import tasks
 import unix { FileControl, FileInfo }
 
 with Fs, Disk, FileInfo, FileControl = FakeDisk.new()
@@ -11,6 +12,17 @@ fn drop(name: Str, contents: Str) { Fs.write_file("scans/{name}", contents) }
 fn take_from(edit folder: DropFolder) -> List<Text>? {
   :scanned(labels) = (with Scanner = edit folder { Scanner.take_scans() }) else return none
   labels.map(label => label.utf8_lossy())
+}
+
+// An empty folder takes the drop folder's place, as when a share is unmounted.
+fn unmount() {
+  io.rename("scans", "away")
+  io.make_folders("scans")
+}
+
+fn mount() {
+  _ = io.remove_folder_if_empty("scans")
+  io.rename("away", "scans")
 }
 
 test "each new scan is given once, and none from before the folder was opened" {
@@ -70,21 +82,36 @@ test "a scan that was waiting when the folder couldn't be listed is never given"
   expect take_from(edit folder) == ["new"]
 }
 
-// An empty folder takes its place, as when a share is unmounted.
 test "a scan that was waiting while another folder stood in is never given" {
   io.make_folders("scans")
   var folder = open_folder()
   drop("1.label", "missed")
-  io.rename("scans", "away")
-  io.make_folders("scans")
+  unmount()
   expect take_from(edit folder) == []
 
-  _ = io.remove_folder_if_empty("scans")
-  io.rename("away", "scans")
+  mount()
   expect take_from(edit folder) == []
 
   drop("2.label", "new")
   expect take_from(edit folder) == ["new"]
+}
+
+test "a scan is never given late because the folder went away during its check" {
+  io.make_folders("scans")
+  var folder = open_folder()
+  drop("1.label", "missed")
+  simulate(replay: "slow(Fs.list, 1, 2s)", () => {
+    _ = tasks.all(
+      () => { expect take_from(edit folder) == [] },
+      () => {
+        _ = tasks.sleep(1s)
+        unmount()
+      },
+    )
+  })
+
+  mount()
+  expect take_from(edit folder) == []
 }
 
 test "a folder that's missing can't be opened" {
