@@ -114,6 +114,49 @@ test "a scan is never given late because the folder went away during its check" 
   expect take_from(edit folder) == []
 }
 
+// Runs `work` with each of its calls held up in turn, while the share is mounted or unmounted. The
+// share is mounted afterward.
+fn while_share_changes<T: Owned, E>(is_mounted: Bool, work: fn() -> T fails E) -> T {
+  (outcome, _) = simulate(
+    only: [:slow],
+    () => tasks.all(
+      () => work(),
+      () => {
+        if is_mounted { unmount() } else { mount() }
+      },
+    ),
+  )
+
+  if is_mounted { mount() }
+  outcome
+}
+
+test "whenever the share comes or goes during a check, no scan is left for the next" {
+  io.make_folders("scans")
+  var folder = open_folder()
+  drop("1.label", "missed")
+  is_mounted = each(true, false)
+  if not is_mounted { unmount() }
+  _ = while_share_changes(is_mounted, () => take_from(edit folder))
+  expect take_from(edit folder) == []
+
+  drop("2.label", "new")
+  expect take_from(edit folder) == ["new"]
+}
+
+test "whenever the share comes or goes while it's opened, no old scan is given" {
+  drop("1.label", "old")
+  is_mounted = each(true, false)
+  if not is_mounted { unmount() }
+
+  // For a moment there's no folder at all, and then it can't be opened.
+  var folder = while_share_changes(is_mounted, () => open_folder()) catch _ { return }
+  expect take_from(edit folder) == []
+
+  drop("2.label", "new")
+  expect take_from(edit folder) == ["new"]
+}
+
 test "a folder that's missing can't be opened" {
   expect open_folder() fails io.Error { reason: :missing, .. }
 }
