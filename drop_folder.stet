@@ -17,16 +17,16 @@ pub unique type DropFolder {
   // A name is never forgotten, or a folder that looked empty for a moment, as a share does when
   // it's unmounted, would offer all of its old scans again.
   used_names: Set<Text>,
-  // The folder that the last check listed, or none if it couldn't list one.
+  // The folder that the last check listed, or none if it couldn't tell.
   last_listed: io.Stat?,
 }
 
 // `folder` is the only place that it can read. The scans that are already there are never used,
 // since they may be of any reel.
 pub fn DropFolder.open(take folder: grants.Readable) -> DropFolder fails io.Error uses files.read {
-  last_listed = folder.stat(".")
-  used_names = Set.of(scan_names(folder))
-  DropFolder { folder, used_names, last_listed }
+  var drop_folder = DropFolder { folder, used_names: Set(), last_listed: none }
+  _ = drop_folder.use_up_new_scans()
+  drop_folder
 }
 
 pub DropFolder is Scanner {
@@ -57,17 +57,25 @@ fn DropFolder.read_new_scans(edit self) -> List<List<u8>> fails io.Error {
 
   claim @last_listed is none or scan_names returned _
 
-  listed_before = @last_listed.take()
-  listed_now = @folder.stat(".")
-  new_names = scan_names(@folder).filter(name => not @used_names.has(name))
-  @last_listed = listed_now
-
   // All are used up before any is read, so that one bad file doesn't leave the rest for later.
-  @used_names.extend(new_names)
+  listed_before = @last_listed
+  new_names = @use_up_new_scans()
 
   // Unless the last check listed this same folder, these may be the scans that were meant for it.
-  if not is_same_folder(listed_before, listed_now) { return [] }
+  if not is_same_folder(listed_before, @last_listed) { return [] }
   new_names.map(name => copy @folder.read(name, max_scan_bytes).trim_chars(line_ending))
+}
+
+// Returns the names of the scans that no earlier call has seen.
+fn DropFolder.use_up_new_scans(edit self) -> List<Text> fails io.Error {
+  @last_listed = none
+  folder_before = @folder.stat(".")
+  new_names = scan_names(@folder).filter(name => not @used_names.has(name))
+  @used_names.extend(new_names)
+
+  // If another folder took its place meanwhile, there's no telling which of the two was listed.
+  if is_same_folder(folder_before, @folder.stat(".")) { @last_listed = folder_before }
+  new_names
 }
 
 fn scan_names(folder: grants.Readable) -> List<Text> fails io.Error {
