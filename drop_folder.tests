@@ -57,6 +57,17 @@ test "an old scan that goes away and comes back isn't new" {
   expect take_from(edit folder) == []
 }
 
+test "a scan that's renamed isn't new" {
+  drop("0.label", "old")
+  var folder = open_folder()
+  drop("1.label", "used")
+  expect take_from(edit folder) == ["used"]
+
+  name = each("0.label", "1.label")
+  io.rename("scans/{name}", "scans/done-{name}")
+  expect take_from(edit folder) == []
+}
+
 test "a file that's too large fails one check, and uses up the scans beside it" {
   drop("0.label", "old")
   var folder = open_folder()
