@@ -184,3 +184,67 @@ test "no scan is given twice, whatever the disk does" {
 
   expect Set.of(given).size == given.size and not given.has("old")
 }
+
+// What the scanner, the station and whoever tidies the folder may do, in any order. A file is
+// picked by its position among those that the tidier may touch.
+type Step =
+  | scan
+  | scan_in_two_steps
+  | check
+  | reopen
+  | rename(Size)
+  | remove(Size)
+  | put_away(Size)
+  | put_back
+
+// Each is the same size and is made at the same time, so only being another file sets it apart.
+fn label_for(step_number: Int) -> Text { step_number.zero_pad(6) }
+
+fn pick_from(edit paths: List<Text>, position: Size) -> Text? {
+  if paths.is_empty() { none } else { paths.remove(position % paths.size) }
+}
+
+test "a check gives just the scans since the last, however the used ones are tidied" (
+  steps: List<Step>,
+) {
+  io.make_folders("scans/done")
+  var folder = open_folder()
+  var waiting = List<Int>(), used = List<Text>(), put_away = List<Text>()
+  for number, step in steps + [:check] {
+    name = "{number}.label"
+    match step {
+      :scan => {
+        drop(name, label_for(number))
+        waiting.push(number)
+      }
+      :scan_in_two_steps => {
+        drop("scan.tmp", label_for(number))
+        io.rename("scans/scan.tmp", "scans/{name}")
+        waiting.push(number)
+      }
+      :check | :reopen => {
+        if step is :reopen {
+          folder = open_folder()
+          put_away.clear()  // The new one has never seen these.
+        } else {
+          expect take_from(edit folder)?.sorted() == waiting.map(scan => label_for(scan))
+        }
+
+        used.extend(replace(edit waiting, []).map(scan => "{scan}.label"))
+      }
+      :rename(position) => {
+        io.rename("scans/{pick_from(edit used, position) else continue}", "scans/{name}")
+        used.push(name)
+      }
+      :remove(position) => io.remove("scans/{pick_from(edit used, position) else continue}")
+      :put_away(position) => {
+        io.rename("scans/{pick_from(edit used, position) else continue}", "scans/done/{name}")
+        put_away.push(name)
+      }
+      :put_back => {
+        io.rename("scans/done/{put_away.pop() else continue}", "scans/{name}")
+        used.push(name)
+      }
+    }
+  }
+}
