@@ -67,7 +67,7 @@ In another terminal, scan a reel with `echo 'R10K;A1;5000;84' > tmp/scans/1.labe
 - **Names** of parts, feeders and reels are printable ASCII, with no semicolon and no space at either end. They're compared exactly, so case matters. A slot is a whole number from 0.
 - **A setup sheet** is CSV with the columns `slot`, `feeder`, `part` and `alternates`, the last separated by semicolons. Other columns are ignored. A sheet with no slots, or with a slot twice, is refused.
 - **A label** is `PART;REEL;QUANTITY;` and two check digits. To work those out, start with 1, and for each byte before them multiply by 10, add the byte, and keep the remainder by 97. `reel.label()` prints one.
-- **The drop folder** gets a file of at most 8 KB for each scan, under a name that ends in `.label` and is never reused. Each check uses up all the new files, and those that were there when the folder was opened don't count. The package removes none.
+- **The drop folder** gets a file of at most 8 KB for each scan, under a name that ends in `.label` and is never reused. Each check uses up all the new files, and those that were there when the folder was opened don't count. The package removes none. You may remove or rename a used one, since it's also known by its inode, size and time of writing, but a copy counts as a new scan.
 - **The protocol** is one question and one reply for each TCP connection. Each is a line of at most 1,024 bytes, with check digits as on a label. `WHO;7;21` asks about slot 7. The reply is the feeder's id and the slot that it says it's in, as in `FEEDER;F-100;7;54`, or `EMPTY;55`.
 
 ## What's proved

@@ -17,14 +17,20 @@ pub unique type DropFolder {
   // A name is never forgotten, or a folder that looked empty for a moment, as a share does when
   // it's unmounted, would offer all of its old scans again.
   used_names: Set<Text>,
+  // A scan that's renamed, as to mark it as done, is still the same scan.
+  used_files: Set<Fingerprint>,
   // The folder that the last check listed, or none if it couldn't tell.
   last_listed: io.Stat?,
 }
 
+// What a rename leaves alone. The inode isn't enough, since a removed file's is given out again,
+// and the device is left out, since a share may get another each time it's mounted.
+data Fingerprint { inode: Int, size: Int, modified: (Int, Int) }
+
 // `folder` is the only place that it can read. The scans that are already there are never used,
 // since they may be of any reel.
 pub fn DropFolder.open(take folder: grants.Readable) -> DropFolder fails io.Error uses files.read {
-  var drop_folder = DropFolder { folder, used_names: Set(), last_listed: none }
+  var drop_folder = DropFolder { folder, used_names: Set(), used_files: Set(), last_listed: none }
   _ = drop_folder.use_up_new_scans()
   drop_folder
 }
@@ -72,14 +78,46 @@ fn DropFolder.use_up_new_scans(edit self) -> List<Text> fails io.Error {
   folder_before = @folder.stat(".")
   new_names = scan_names(@folder).filter(name => not @used_names.has(name))
   @used_names.extend(new_names)
+  unseen = use_up_files(edit @used_files, @folder, new_names)
 
   // If another folder took its place meanwhile, there's no telling which of the two was listed.
   if is_same_folder(folder_before, @folder.stat(".")) { @last_listed = folder_before }
-  new_names
+  unseen
+}
+
+// Returns the names whose files haven't been used under another name.
+fn use_up_files(edit used: Set<Fingerprint>, folder: grants.Readable, names: [Text]) -> List<Text>
+    fails io.Error {
+  claim if succeeds {
+    every name in result { names.has(name) }
+  }
+
+  var unseen = List<Text>(), files = List<Fingerprint>()
+  for name in names {
+    invariant every kept in unseen { names.has(kept) }
+
+    // A file that has just gone may have been a new scan, so it's left for reading it to fail.
+    if folder.stat(name) is some(stat) {
+      file = fingerprint_of(stat)
+      if used.has(file) { continue }
+      files.push(file)
+    }
+
+    unseen.push(name)
+  }
+
+  // They're added last, so that on a disk without inodes one new scan can't hide another.
+  used.extend(files)
+  unseen
 }
 
 fn scan_names(folder: grants.Readable) -> List<Text> fails io.Error {
   folder.list_names(".").filter(name => name.ends_with(".label"))
+}
+
+fn fingerprint_of(stat: io.Stat) -> Fingerprint {
+  modified = (stat.modified.seconds, stat.modified.subsecond_nanos)
+  Fingerprint { inode: stat.inode, size: stat.size, modified }
 }
 
 fn is_same_folder(a: io.Stat?, b: io.Stat?) -> Bool {

@@ -7,6 +7,7 @@ import subprocess
 import sys
 import tempfile
 import threading
+import time
 
 sys.dont_write_bytecode = True
 sys.path.insert(0, "demo")
@@ -97,6 +98,21 @@ def lose_the_folder(program, folder):
     assert station.status == "waiting for [1]" and station.finish() == 1
 
 
+def tidy_the_folder(program, scans):
+    station = Station(program, "demo/setup.csv", scans, {"1": "F-100"})
+    for n in range(10):
+        label = line_of("R10K", f"A{n}", "5000")
+        station.expect(label, "load 1", f"slot 1 released: R10K from A{n}")
+        [used] = scans.iterdir()
+        done = used.rename(scans / f"done-{used.name}")
+        station.expect(None, "load 1", "slot 1 blocked: scan the reel's label first")
+
+        # The next scan has the same size and may get the same inode, so only its time is new.
+        done.unlink()
+        time.sleep(0.05)
+    assert station.finish() == 1
+
+
 def set_up_a_large_machine(program, scans):
     slots = range(1, 301)
     sheet = scans / "sheet.csv"
@@ -114,5 +130,5 @@ def set_up_a_large_machine(program, scans):
 with tempfile.TemporaryDirectory() as folder:
     program = f"{folder}/station"
     subprocess.run(["stet", "build", "demo/station.stet", "-o", program], check=True)
-    for check in (run_a_shift, lose_the_folder, set_up_a_large_machine):
+    for check in (run_a_shift, lose_the_folder, tidy_the_folder, set_up_a_large_machine):
         check(program, pathlib.Path(tempfile.mkdtemp(dir=folder)))
