@@ -16,6 +16,11 @@ test "a sheet from a spreadsheet may have spaces, quotes and columns of its own"
     == SlotSetup { slot: 1, feeder: "F-1", part: "BAV99,215", alternates: ["A", "B"] }
 }
 
+test "columns of a sheet's own may share a heading" {
+  setup = Setup.parse("slot,feeder,part,maker,alternates,maker\n1,F-1,R10K,Acme,R10K-B,Bolt\n")
+  expect setup.get(1) == SlotSetup { slot: 1, feeder: "F-1", part: "R10K", alternates: ["R10K-B"] }
+}
+
 test "a sheet with no slots, or with a slot twice, is refused" {
   expect Setup.parse(header) fails :no_slots
   expect Setup.parse("{header}1,F-1,A,\n01,F-2,B,\n") fails :repeated_slot(1)
