@@ -100,3 +100,27 @@ test "any names are read as the plain reader reads them" (rows: List<(Slot, Text
     expect_same_reading("{header}{slot},F,P,{alternates}\n")
   }
 }
+
+type OwnHeading = blank | note | padded_note | near_miss
+
+fn OwnHeading.text(self) -> Str {
+  match self {
+    :blank => ""
+    :note => "note"
+    :padded_note => " note"
+    :near_miss => "parts"
+  }
+}
+
+test "no columns of a sheet's own change how it's read" (extras: List<(Size, OwnHeading, Text)>) {
+  var headings: List<Text> = ["slot", "feeder", "part", "alternates"]
+  var cells: List<Text> = ["1", "F-1", "R10K", "A;B"]
+  for (position, heading, cell) in extras {
+    at = position % (headings.size + 1)
+    headings.insert(at, heading.text())
+    cells.insert(at, "\"{cell.replace("\"", "\"\"")}\"")
+  }
+
+  expect read_rows("{headings.join(",")}\n{cells.join(",")}\n")
+    == [SlotSetup { slot: 1, feeder: "F-1", part: "R10K", alternates: ["A", "B"] }]
+}
