@@ -41,6 +41,9 @@ test "a sheet's errors say where to look" {
     ("{header}1,F-1,A,\n1,F-2,B,\n", "the setup sheet lists slot 1 twice"),
     ("{header}4,F-1,A,B;\u{b5}F\n", "an alternate for slot 4 isn't a part number"),
     ("{header}1,F-1,A,\n2,F-2,,\n", "line 3"),
+    ("{header}1,F-1,A,\n2,F-2,BAV99,215,\n", "line 3 doesn't have one cell for each heading"),
+    ("slot,feeder,part,alternates,part\n1,F-1,A,,B\n", "it has two part columns"),
+    ("\n", "it's empty"),
   )
 
   _ = Setup.parse(sheet.0) catch e {

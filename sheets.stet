@@ -15,16 +15,19 @@ data Columns { slot: Size, feeder: Size, part: Size, alternates: Size }
 internal fn read_rows(sheet: Str) -> List<SlotSetup> fails SetupError | csv.ParseError {
   claim if succeeds { spells_rows(headings_in(sheet), rows_in(sheet), result) }
 
-  var reader = csv.named_reader(sheet, ','), rows = List<SlotSetup>()
+  // `csv.named_reader` would refuse a heading that's repeated, even one that doesn't matter here.
+  var reader = csv.reader(sheet, ','), rows = List<SlotSetup>()
+  if not reader.next() { fail SetupError.unreadable("it's empty") }
+  headings = copy reader.row
   columns = Columns {
-    slot: find_column(reader.names, "slot"),
-    feeder: find_column(reader.names, "feeder"),
-    part: find_column(reader.names, "part"),
-    alternates: find_column(reader.names, "alternates"),
+    slot: find_column(headings, "slot"),
+    feeder: find_column(headings, "feeder"),
+    part: find_column(headings, "part"),
+    alternates: find_column(headings, "alternates"),
   }
 
   spec table = cells_in(sheet)
-  prove bytes_of(reader.names) == table[0]
+  prove bytes_of(headings) == table[0]
   spec var done = 1
   while reader.next() {
     invariant 1 <= done <= table.size
@@ -33,6 +36,11 @@ internal fn read_rows(sheet: Str) -> List<SlotSetup> fails SetupError | csv.Pars
 
     prove bytes_of(reader.row) == table[done]
     spec done += 1
+
+    // A comma too many or too few would put a cell under the wrong heading.
+    if reader.row.size != headings.size {
+      fail SetupError.unreadable("line {reader.line} doesn't have one cell for each heading")
+    }
 
     // This is how a spreadsheet saves a blank row.
     if reader.row.all(cell => cell.is_empty()) { continue }
