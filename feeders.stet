@@ -63,6 +63,14 @@ pub unique type Job {
     @setup.get(slot) is some(row)
       and every reel in tape { reel.part == row.part or row.alternates.has(reel.part) }
   }
+  // Even a method that's added later can't release a slot without a scan and the feeder's word.
+  claim every pub method {
+    every slot: Slot {
+      if @release(slot) is some(release) {
+        identical(@release(slot), (old self).release(slot)) or was_just_seen(release)
+      }
+    }
+  }
 
 pub fn Job.new(take setup: Setup) -> Job {
   claim identical(result.setup, setup)
