@@ -30,6 +30,10 @@ data Fingerprint { inode: Int, size: Int, modified: (Int, Int) }
 // `folder` is the only place that it can read. The scans that are already there are never used,
 // since they may be of any reel.
 pub fn DropFolder.open(take folder: grants.Readable) -> DropFolder fails io.Error uses files.read {
+  claim if succeeds {
+    any scan_names returned names { names.all(name => result.used_names.has(name)) }
+  }
+
   var drop_folder = DropFolder { folder, used_names: Set(), used_files: Set(), last_listed: none }
   _ = drop_folder.use_up_new_scans()
   drop_folder
@@ -37,6 +41,14 @@ pub fn DropFolder.open(take folder: grants.Readable) -> DropFolder fails io.Erro
 
 pub DropFolder is Scanner {
   fn take_scans(edit self) -> Scanner.take_scans uses files.read {
+    // No file is read twice, or after a check that couldn't list the folder.
+    claim before grants.Readable.read(_, name) {
+      not (old @used_names).has(name) and old @last_listed is not none
+    }
+
+    claim every name in old @used_names { @used_names.has(name) }
+    claim every scan_names returned names { names.all(name => @used_names.has(name)) }
+    claim @last_listed is none or scan_names returned _
     claim if result is :scanned(labels) {
       every label in labels { was_read(label) }
     }
@@ -50,18 +62,9 @@ pub DropFolder is Scanner {
 }
 
 fn DropFolder.read_new_scans(edit self) -> List<List<u8>> fails io.Error {
-  // No file is read twice, or after a check that couldn't list the folder.
-  claim before grants.Readable.read(_, name) {
-    not (old @used_names).has(name) and old @last_listed is not none
-  }
-
-  claim every name in old @used_names { @used_names.has(name) }
-  claim every scan_names returned names { names.all(name => @used_names.has(name)) }
   claim if succeeds {
     every label in result { was_read(label) }
   }
-
-  claim @last_listed is none or scan_names returned _
 
   // All are used up before any is read, so that one bad file doesn't leave the rest for later.
   listed_before = @last_listed
