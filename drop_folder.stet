@@ -127,7 +127,8 @@ fn is_same_folder(a: io.Stat?, b: io.Stat?) -> Bool {
   a is some(first) and b is some(second) and first.is_same_file(second)
 }
 
-// One of the folder's files held this label, with nothing else but its line ending.
+// One of the folder's files held this label, with nothing else but its line ending. That's spelled
+// out again here, so that a slip in `line_ending` can't change the claim too.
 spec fn was_read(label: [u8]) -> Bool {
-  any grants.Readable.read returned contents { label == contents.trim_chars(line_ending) }
+  any grants.Readable.read returned contents { label == contents.trim_chars(ascii_set("\r\n")) }
 }

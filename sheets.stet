@@ -109,6 +109,9 @@ fn read_alternates(cell: Str) -> List<PartNumber>? {
   alternates
 }
 
+// The claims don't use `padding`, so that a slip there can't change them too.
+const white_space = ascii_set(" \t")
+
 // The sheet's cells, row by row, as the csv library defines them.
 spec fn cells_in(sheet: [u8]) -> List<List<List<u8>>> {
   csv.table_of(csv.without_bom(sheet, true), ',')
@@ -133,14 +136,14 @@ pub spec fn spells_rows(headings: [List<u8>], table: [List<List<u8>>], rows: [Sl
 // The cells give exactly this slot, feeder, part and alternates, under the headings of those names.
 pub spec fn spells_row(headings: [List<u8>], cells: [List<u8>], row: SlotSetup) -> Bool {
   opaque
-  spells_slot(cell_under("slot", headings, cells).trim_chars(padding), row.slot)
-    and cell_under("feeder", headings, cells).trim_chars(padding) == Text(row.feeder).bytes
-    and cell_under("part", headings, cells).trim_chars(padding) == Text(row.part).bytes
+  spells_slot(cell_under("slot", headings, cells).trim_chars(white_space), row.slot)
+    and cell_under("feeder", headings, cells).trim_chars(white_space) == Text(row.feeder).bytes
+    and cell_under("part", headings, cells).trim_chars(white_space) == Text(row.part).bytes
     and spells_alternates(cell_under("alternates", headings, cells), row.alternates)
 }
 
 spec fn column_of(name: [u8], headings: [List<u8>]) -> Int? {
-  headings.find_where(heading => heading.trim_chars(padding) == name)
+  headings.find_where(heading => heading.trim_chars(white_space) == name)
 }
 
 spec fn cell_under(name: [u8], headings: [List<u8>], cells: [List<u8>]) -> List<u8> {
