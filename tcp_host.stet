@@ -20,6 +20,11 @@ pub TcpHost is FeederHost {
     claim before Net.write(_, message) { protocol.asks_about(message, slot) }
     claim if result is :found(identity) { Net.write returned :sent and was_received(identity) }
 
+    // Nothing that has arrived is dropped, so the first line in hand is the first that was sent.
+    claim before Net.read(_, in_hand, _) {
+      every Net.read(_, earlier, _) returned _ { in_hand.starts_with(earlier) }
+    }
+
     connection = @peer.connect() catch error {
       return if error is :canceled | :timed_out { :canceled } else { :unreachable("{error}") }
     }

@@ -27,6 +27,12 @@ test "a reply without its line ending isn't believed" {
   expect ask() == :unreachable("the host hung up")
 }
 
+test "only the first line of a reply counts" {
+  Net.incoming = concat([each("", "\r", "OK", "FEEDER;F-101;7;54"), "\n"])
+  Net.later_replies = [concat([reply, "\n"])]
+  expect ask() == :garbled
+}
+
 test "a host that says nothing times out" {
   Net.stays_open = true
   expect ask() == :timed_out
