@@ -4,6 +4,7 @@ import feeders { FakeFeederHost, FeederHost, Job, ReelId, Scanner, Setup }
 import grants
 import io
 import system { Disk, FakeDisk, Fs }
+import tasks
 import unix { FileControl, FileInfo }
 import feeders/drop_folder { DropFolder }
 import ./bench { reel_of }
@@ -40,6 +41,22 @@ test "a scan that was missed while the folder was away releases no other slot, i
     job.load(2)
     expect job.tape(2) == [reel_of("R10K", "A2")]
   }
+}
+
+// The folder never hears of such a check, so only its job, or opening it again, can stop the scan.
+test "the scan of a check that was canceled before it began releases no other slot" {
+  var job = twin_job(), folder = open_folder()
+  scan("A1")
+  with Scanner = edit folder {
+    tasks.limit_waits(0s, () => { expect job.load(1) fails :canceled })
+  }
+
+  if each(false, true) {
+    job = twin_job()
+    folder = open_folder()
+  }
+
+  with Scanner = edit folder { expect job.load(2) fails :no_scan }
 }
 
 test "whatever fails, a slot that wasn't scanned for is never released" {
