@@ -1,10 +1,13 @@
 # Notes
 
 ## Open questions about the spec
+- **Can a scan name its slot, or expire?** Today it waits for the next check, however long that takes. So a slot can be released for a reel that isn't on it: one that was scanned and put aside, or whose file only appeared after its own check, as on a slow share. Scanning the slot's barcode with the reel's would close most of this.
+- **Should a new job throw away the waiting scans?** It doesn't, so a station that keeps its `DropFolder` can pass the new job's first check with the old job's scan, even one whose check was canceled. README.md says to open the folder again. If `Job.new` did the clearing, it would need the scanner, and a job that's prepared early would take the running job's scans.
+- **May one reel or one feeder be in two slots?** Both are allowed, since a label's id may be a lot's, and a feeder may have two lanes. Nor is a slot blocked when its feeder answers from another. If the ids are unique, refusing these would catch a feeder that was moved without `unload`, and most late scans.
+- **Can the scanner reuse a file's name,** as when its counter restarts? Such a scan is ignored, even if it's of a wrong reel and an earlier scan is waiting. The alternative is to refuse the check when a used file has changed, which a half-written file would set off too.
 - **What do the line's labels, protocol and setup sheets look like?** The spec gives none of them, so they were invented here. README.md describes each.
-- **Is one check digit a must?** A single decimal digit can't catch every misread letter, so a label ends in a pair, as an IBAN has. It's refused if either is wrong.
-- **May an empty reel be loaded?** The spec asks for a positive quantity only of a splice, so a first reel whose label says 0 is accepted.
-- **Should a scan expire?** A scan doesn't name its slot, and waits for the next check however long that takes. So a reel that's scanned and then put aside passes for the next one loaded, unless that's scanned too. Likewise, a scan whose file only appears after its own check has run is taken for the next check's.
+- **Is one check digit a must?** A single decimal digit can't catch every misread letter, so a label ends in a pair, as an IBAN has. It's refused if either is wrong. A character that's lost or added slips through about 1 time in 97, and an X at the very start always does. Another starting value would mend that, but would change every label.
+- **May an empty reel be loaded?** The spec asks for a positive quantity only of a splice, so `load` accepts a label that says 0, even one that a splice has just refused.
 
 ## Rules that must always hold
 1. A slot is never released unless the feeder, the slot it sits in and the reel's part all match the setup sheet for that slot.
@@ -13,11 +16,11 @@
 4. A label with a wrong check digit is never believed.
 5. Every slot starts blocked, and a check that fails for any reason leaves its slot blocked and the others as they were.
 6. Nothing but the package can make a release.
-7. A scan counts for one check only, so the last reel's scan never passes the next reel.
+7. A scan counts for one check only. If it was waiting when one of a job's checks ran, it never passes a later one.
 
 ## Other rules
 - After a check that couldn't read the scans, the next one is refused as if nothing had been scanned, since its scan can't be told from one that was left behind. The operator scans once more. The same goes for the first check after another folder has taken the drop folder's place, as when a share is mounted again.
 - Of several scans that wait for one check, all have to be the same label.
-- In a sheet, a slot may be written as `5.0`, but not as `5.000`, which may mean five thousand. A row whose cells are all empty is skipped.
+- In a sheet, a slot may be written as `5.0`, but not as `5.000`, which may mean five thousand. Below the headings, a row whose cells are all empty is skipped.
 - A slot that the job doesn't use is always blocked.
 - A reel is known by the id on its label, and can't be spliced onto a tape that already has it. The same id in two slots isn't noticed.

@@ -65,7 +65,7 @@ In another terminal, scan a reel with `echo 'R10K;A1;5000;84' > tmp/scans/1.labe
 
 ## Formats
 - **Names** of parts, feeders and reels are printable ASCII, with no semicolon and no space at either end. They're compared exactly, so case matters. A slot is a whole number from 0.
-- **A setup sheet** is CSV with the columns `slot`, `feeder`, `part` and `alternates`, the last separated by semicolons. Other columns are ignored. A sheet with no slots, or with a slot twice, is refused.
+- **A setup sheet** is CSV with the columns `slot`, `feeder`, `part` and `alternates`, the last separated by semicolons. Other columns are ignored. A sheet with no slots, or with a slot or one of those columns twice, is refused.
 - **A label** is `PART;REEL;QUANTITY;` and two check digits. To work those out, start with 1, and for each byte before them multiply by 10, add the byte, and keep the remainder by 97. `reel.label()` prints one.
 - **The drop folder** gets a file of at most 8 KB for each scan, under a name that ends in `.label` and is never reused. Each check uses up all the new files, and those that were there when the folder was opened don't count. The package removes none. You may remove or rename a used one, since it's also known by its inode, size and time of writing, but a copy counts as a new scan.
 - **The protocol** is one question and one reply for each TCP connection. Each is a line of at most 1,024 bytes, with check digits as on a label. `WHO;7;21` asks about slot 7. The reply is the feeder's id and the slot that it says it's in, as in `FEEDER;F-100;7;54`, or `EMPTY;55`.
@@ -81,10 +81,10 @@ Checks:
 
 Names:
 - A release has the part, the reel id and the quantity that its label spells, with the names byte for byte. Every well-formed label is read, and `reel.label()` prints one that reads back.
-- A label or a reply with wrong check digits is refused, and misreading any one character of a good one makes its digits wrong.
+- A label or a reply with wrong check digits is refused, and misreading any one character of a good one as another makes its digits wrong.
 - `TcpHost` asks about the slot that it's given, and reports a feeder only with the id and the slot that the first line of its reply spells.
 - If a sheet is accepted, the setup has each of its rows that isn't blank, and no others. Each has the slot, the feeder, the part and the alternates that stand under those headings, less the white space around them.
-- `DropFolder` gives only what it has just read from a file, less the line ending. It reads no file that an earlier check listed, and none at all in the check after one that couldn't list the folder.
+- `DropFolder` gives only what it has just read from a file, less the line ending. It reads no file under a name that was listed when it was opened or by an earlier check, and none at all in the check after one that couldn't list the folder.
 
 No index, sum or conversion in the package's own code can panic.
 
@@ -93,6 +93,6 @@ The proofs stop at the ports. They take the word of whatever provides `FeederHos
 ## What's only tested
 - Which reason a refusal gives. It's compared with a model.
 - That a good sheet is accepted, and which bad ones are refused. The reader is compared with a plain one.
-- That `TcpHost` gets a good reply through, and gives up on a bad one.
-- That `DropFolder` finds every new scan, ignores those from before it was opened, and notices when another folder has stood in for its own. So the rule that a scan counts for one check only is partly proved and partly tested. Both providers run under simulated faults, and against a real socket and folder.
+- That `TcpHost` gets a good reply through, says that a slot is empty only when the host does, and gives up on a bad one.
+- That `DropFolder` finds every new scan, knows a used one that's renamed, and notices when another folder has stood in for its own, even during a check. So the rule that a scan counts for one check only is partly proved and partly tested. Both providers run under simulated faults, and against a real socket and folder.
 - That the compiler refuses a station that tries to make, copy or keep a release, and that `stet add` warns of no guard.
