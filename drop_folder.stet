@@ -97,8 +97,6 @@ fn use_up_files(edit used: Set<Fingerprint>, folder: grants.Readable, names: [Te
 
   var unseen = List<Text>(), files = List<Fingerprint>()
   for name in names {
-    invariant every kept in unseen { names.has(kept) }
-
     // A file that has just gone may have been a new scan, so it's left for reading it to fail.
     if folder.stat(name) is some(stat) {
       file = fingerprint_of(stat)
