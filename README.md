@@ -84,7 +84,7 @@ Names:
 - A label or a reply with wrong check digits is refused, and misreading any one character of a good one as another makes its digits wrong.
 - `TcpHost` asks about the slot that it's given, and reports a feeder only with the id and the slot that the first line of its reply spells.
 - If a sheet is accepted, the setup has each of its rows that isn't blank, and no others. Each has the slot, the feeder, the part and the alternates that stand under those headings, less the white space around them.
-- `DropFolder` gives only what it has just read from a file, less the line ending. It reads no file under a name that was listed when it was opened or by an earlier check, and none at all in the check after one that couldn't list the folder.
+- `DropFolder` gives only what it has just read from a file, less the line ending, with the time when that file was written. It reads no file under a name that was listed when it was opened or by an earlier check, and none at all in the check after one that couldn't list the folder.
 
 No index, sum or conversion in the package's own code can panic.
 

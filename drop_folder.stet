@@ -6,7 +6,7 @@ must only panic explicitly
 
 import grants
 import io
-import ./feeders { Scanner }
+import ./feeders { Scan, Scanner }
 
 // This is more than any barcode holds. It keeps a stray file from filling the station's memory.
 const max_scan_bytes = 8192
@@ -49,21 +49,21 @@ pub DropFolder is Scanner {
     claim every name in old @used_names { @used_names.has(name) }
     claim every scan_names returned names { names.all(name => @used_names.has(name)) }
     claim @last_listed is none or scan_names returned _
-    claim if result is :scanned(labels) {
-      every label in labels { was_read(label) }
+    claim if result is :scanned(scans) {
+      every scan in scans { was_read(scan) }
     }
 
-    labels = @read_new_scans() catch error {
+    scans = @read_new_scans() catch error {
       return if error.reason is :canceled { :canceled } else { :failed(error) }
     }
 
-    :scanned(labels)
+    :scanned(scans)
   }
 }
 
-fn DropFolder.read_new_scans(edit self) -> List<List<u8>> fails io.Error {
+fn DropFolder.read_new_scans(edit self) -> List<Scan> fails io.Error {
   claim if succeeds {
-    every label in result { was_read(label) }
+    every scan in result { was_read(scan) }
   }
 
   // All are used up before any is read, so that one bad file doesn't leave the rest for later.
@@ -72,7 +72,14 @@ fn DropFolder.read_new_scans(edit self) -> List<List<u8>> fails io.Error {
 
   // Unless the last check listed this same folder, these may be the scans that were meant for it.
   if not is_same_folder(listed_before, @last_listed) { return [] }
-  new_names.map(name => copy @folder.read(name, max_scan_bytes).trim_chars(line_ending))
+  new_names.map(name => read_scan(@folder, name))
+}
+
+fn read_scan(folder: grants.Readable, name: Str) -> Scan fails io.Error {
+  // The time is looked up first, so that a write in between can't make old contents look new.
+  stat = folder.stat(name) else fail io.Error { path: name, reason: :missing }
+  contents = folder.read(name, max_scan_bytes)
+  Scan { label: contents.trim_chars(line_ending), time: stat.modified.moment() }
 }
 
 // Returns the names of the scans that no earlier call has seen.
@@ -125,8 +132,14 @@ fn is_same_folder(a: io.Stat?, b: io.Stat?) -> Bool {
   a is some(first) and b is some(second) and first.is_same_file(second)
 }
 
-// One of the folder's files held this label, with nothing else but its line ending. That's spelled
-// out again here, so that a slip in `line_ending` can't change the claim too.
-spec fn was_read(label: [u8]) -> Bool {
-  any grants.Readable.read returned contents { label == contents.trim_chars(ascii_set("\r\n")) }
+// One of the folder's files was written at this time, and held this label with nothing else but its
+// line ending. That's spelled out again here, so that a slip in `line_ending` can't change the
+// claim too.
+spec fn was_read(scan: Scan) -> Bool {
+  any grants.Readable.read(_, name) returned contents {
+    scan.label == contents.trim_chars(ascii_set("\r\n"))
+      and any grants.Readable.stat(_, dated) returned some(stat) {
+        dated == name and scan.time == stat.modified.moment()
+      }
+  }
 }

@@ -1,4 +1,5 @@
-import system { Disk, FakeDisk, Fs }
+import file_details
+import system { Disk, FakeDisk, FileTime, Fs }
 import tasks
 import unix { FileControl, FileInfo }
 
@@ -10,8 +11,8 @@ fn drop(name: Str, contents: Str) { Fs.write_file("scans/{name}", contents) }
 
 // Returns none if the scans can't be read.
 fn take_from(edit folder: DropFolder) -> List<Text>? {
-  :scanned(labels) = (with Scanner = edit folder { Scanner.take_scans() }) else return none
-  labels.map(label => label.utf8_lossy())
+  :scanned(scans) = (with Scanner = edit folder { Scanner.take_scans() }) else return none
+  scans.map(scan => scan.label.utf8_lossy())
 }
 
 // An empty folder takes the drop folder's place, as when a share is unmounted.
@@ -34,6 +35,18 @@ test "each new scan is given once, and none from before the folder was opened" {
   drop("9.label", "second\n")
   expect take_from(edit folder) == ["first", "second"]
   expect take_from(edit folder) == []
+}
+
+test "each scan has the time when its file was written" {
+  io.make_folders("scans")
+  var folder = open_folder(), written = List<Scan>()
+  for (name, time) in [("1", Clock.now() - 1h), ("2", Clock.now() + 1us)] {
+    drop("{name}.label", name)
+    file_details.set_times("scans/{name}.label", FileTime.of(time), FileTime.from_seconds(0))
+    written.push(Scan { label: name.bytes, time })
+  }
+
+  expect (with Scanner = edit folder { Scanner.take_scans() }) == :scanned(written)
 }
 
 test "a file isn't a scan until it's given a scan's name" {

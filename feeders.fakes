@@ -23,12 +23,17 @@ pub FakeFeederHost is FeederHost {
   }
 }
 
-pub shared type FakeScanner { pub waiting: List<List<u8>> = [], pub is_down: Bool = false }
+pub shared type FakeScanner { pub waiting: List<Scan> = [], pub is_down: Bool = false }
 
-pub fn FakeScanner.scan(edit self, reel: Reel) { @scan_label(reel.label()) }
+// `age` dates the scan that long ago, or ahead if it's negative.
+pub fn FakeScanner.scan(edit self, reel: Reel, age: Duration = 0s) {
+  @scan_label(reel.label(), age)
+}
 
 // Scans any text, such as a damaged label.
-pub fn FakeScanner.scan_label(edit self, label: [u8]) { @waiting.push(copy label) }
+pub fn FakeScanner.scan_label(edit self, label: [u8], age: Duration = 0s) {
+  @waiting.push(Scan { label, time: Clock.now() - age })
+}
 
 pub FakeScanner is Scanner {
   fn take_scans(edit self) -> Scanner.take_scans {

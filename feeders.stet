@@ -35,10 +35,13 @@ pub port FeederHost {
   identify(slot: Slot) within 5s -> found(Identity) | empty | unreachable(Text) | garbled
 }
 
+// What the scanner read, and when, by the scanner's clock.
+pub data Scan { label: List<u8>, time: Moment }
+
 pub port Scanner {
-  // Returns the labels that were scanned since the last call. No scan may be returned twice, or
-  // kept back by a call that succeeds.
-  take_scans() within 30s -> scanned(List<List<u8>>) | failed(io.Error)
+  // Returns the scans that were made since the last call. No scan may be returned twice, or kept
+  // back by a call that succeeds.
+  take_scans() within 30s -> scanned(List<Scan>) | failed(io.Error)
 }
 
 // A job that's being set up or run. A slot is blocked unless the job holds a release for it.
@@ -189,8 +192,8 @@ pub fn Job.unload(edit self, slot: Slot) {
 // left behind would be taken for the next reel's.
 fn scanned_reel(edit has_missed_scans: Bool) -> Reel fails Refusal {
   may_be_old = replace(edit has_missed_scans, true)
-  labels = match Scanner.take_scans() {
-    :scanned(labels) => labels
+  scans = match Scanner.take_scans() {
+    :scanned(scans) => scans
     :failed(error) => fail :scanner_failed("{error}")
     :timed_out | :cut_short(_) => fail :scanner_failed("it took too long")
     :malformed => fail :scanner_failed("the call broke")
@@ -204,9 +207,9 @@ fn scanned_reel(edit has_missed_scans: Bool) -> Reel fails Refusal {
 
   // A label that was scanned twice is harmless, but of two labels either might be the loaded
   // reel's.
-  label = labels.first() else fail :no_scan
-  if labels.any(other => other != label) { fail :several_scans }
-  Reel.from_label(label) catch e { fail :bad_label(e) }
+  scan = scans.first() else fail :no_scan
+  if scans.any(other => other.label != scan.label) { fail :several_scans }
+  Reel.from_label(scan.label) catch e { fail :bad_label(e) }
 }
 
 fn identify(slot: Slot) -> Identity fails Refusal {
@@ -239,9 +242,9 @@ spec fn was_found(feeder: FeederId, slot: Slot) -> Bool {
 }
 
 spec fn was_scanned(reel: Reel) -> Bool {
-  last Scanner.take_scans returned :scanned(labels)
-    and labels.size > 0
-    and every label in labels { label == labels[0] and reel.is_named_by(label) }
+  last Scanner.take_scans returned :scanned(scans) and scans.size > 0 and every scan in scans {
+    scan.label == scans[0].label and reel.is_named_by(scan.label)
+  }
 }
 
 // This reel's scan counts for the check, and its part is one that the sheet gives the slot.

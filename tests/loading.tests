@@ -1,4 +1,4 @@
-import feeders { FeederHost, Identity, Job, PartNumber, Scanner }
+import feeders { FeederHost, Identity, Job, PartNumber, Scan, Scanner }
 import io
 import ./bench { new_job, reel_of }
 
@@ -93,8 +93,8 @@ test "a host that doesn't answer properly blocks a slot that was running" {
 test "a scanner that doesn't answer properly releases nothing" {
   var job = new_job()
   FeederHost.plug_in(1, "F-1")
-  label = copy reel_of("R10K").label().bytes
-  Scanner.take_scans.answer_next(each(:malformed, :timed_out, :cut_short(:scanned([label]))))
+  scan = Scan { label: reel_of("R10K").label().bytes, time: Clock.now() }
+  Scanner.take_scans.answer_next(each(:malformed, :timed_out, :cut_short(:scanned([scan]))))
   expect job.load(1) fails :scanner_failed(_)
 }
 
