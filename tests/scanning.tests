@@ -1,13 +1,14 @@
 // Runs jobs on a real DropFolder, over a fake disk.
 
 import feeders { FakeFeederHost, FeederHost, Job, ReelId, Scanner, Setup }
+import file_details
 import grants
 import io
-import system { Disk, FakeDisk, Fs }
+import system { Disk, FakeDisk, FileTime, Fs }
 import tasks
 import unix { FileControl, FileInfo }
 import feeders/drop_folder { DropFolder }
-import ./bench { reel_of }
+import ./bench { label_a1, label_b1, one_part_job, reel_of }
 
 with FeederHost = FakeFeederHost {}, Fs, Disk, FileInfo, FileControl = FakeDisk.new()
 
@@ -86,5 +87,52 @@ test "a check that finds no feeder still uses up its scan" {
     FeederHost.identify.answer_next(each(:empty, :unreachable("down"), :garbled))
     expect job.load(1) fails :no_feeder | :host_failed(_)
     expect job.load(2) fails :no_scan
+  }
+}
+
+fn drop_dated(name: Str, label: Str, time: Moment) {
+  Fs.write_file("scans/{name}", label)
+  file_details.set_times("scans/{name}", FileTime.of(time), FileTime.of(time))
+}
+
+test "a scan from over a minute ago is refused, and used up" {
+  var job = one_part_job()
+  FeederHost.plug_in(1, "F-1")
+  with Scanner = open_folder() {
+    drop_dated("1.label", label_a1, Clock.now() - 65s)
+    expect job.load(1) fails _
+    expect job.load(1) fails :no_scan
+
+    drop_dated("2.label", label_a1, Clock.now() - 55s)
+    job.load(1)
+    expect not job.is_blocked(1)
+  }
+}
+
+test "a scan that's dated over a minute ahead is refused, even beside a fresh one" {
+  var job = one_part_job()
+  FeederHost.plug_in(1, "F-1")
+  with Scanner = open_folder() {
+    drop_dated("1.label", label_a1, Clock.now())
+    job.load(1)
+
+    drop_dated("2.label", label_b1, Clock.now())
+    drop_dated("3.label", label_b1, Clock.now() + 65s)
+    expect job.splice(1) fails _
+    expect job.is_blocked(1) and job.tape(1) == [reel_of("R10K", "A1")]
+
+    drop_dated("4.label", label_b1, Clock.now())
+    job.splice(1)
+    expect job.tape(1) == [reel_of("R10K", "A1"), reel_of("R10K", "B1")]
+  }
+}
+
+test "the scan of a reel that was put aside releases nothing an hour later" {
+  var job = one_part_job()
+  FeederHost.plug_in(1, "F-1")
+  with Scanner = open_folder() {
+    scan("A1")
+    _ = tasks.sleep(1h)
+    expect job.load(1) fails _
   }
 }
