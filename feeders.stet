@@ -66,7 +66,8 @@ pub unique type Job {
     @setup.get(slot) is some(row)
       and every reel in tape { reel.part == row.part or row.alternates.has(reel.part) }
   }
-  // Even a method that's added later can't release a slot without a scan and the feeder's word.
+  // Even a method that's added later can't release a slot without a fresh scan and the feeder's
+  // word.
   claim every pub method {
     every slot: Slot {
       if @release(slot) is some(release) {
@@ -117,6 +118,7 @@ pub fn Job.load(edit self, slot: Slot) fails Refusal uses FeederHost, Scanner {
   claim Scanner.take_scans.calls.size == 1
   claim @has_missed_scans == not Scanner.take_scans returned :scanned(_)
   claim if old @has_missed_scans { fails }
+  claim if succeeds { was_clock_read_last() }
   claim if @release(slot) is some(release) {
     was_just_seen(release) and @tape(slot) == [release.reel()]
   }
@@ -145,6 +147,7 @@ pub fn Job.splice(edit self, slot: Slot) fails Refusal uses FeederHost, Scanner 
   claim Scanner.take_scans.calls.size == 1
   claim @has_missed_scans == not Scanner.take_scans returned :scanned(_)
   claim if old @has_missed_scans { fails }
+  claim if succeeds { was_clock_read_last() }
   claim if @release(slot) is some(release) {
     was_just_seen(release)
       and can_continue(tape_before, release.reel())
@@ -231,7 +234,10 @@ fn verify(setup: Setup, slot: Slot, reel: Reel) -> Release fails Refusal {
 
 // The release is of the feeder that has just answered, and of the only label that was just scanned.
 spec fn was_just_seen(release: Release) -> Bool {
-  was_found(release.feeder(), release.slot()) and was_scanned(release.reel())
+  was_found(release.feeder(), release.slot())
+    and was_scanned(release.reel())
+    and Clock.now called
+    and were_scans_fresh()
 }
 
 spec fn was_found(feeder: FeederId, slot: Slot) -> Bool {
@@ -245,6 +251,21 @@ spec fn was_scanned(reel: Reel) -> Bool {
   last Scanner.take_scans returned :scanned(scans) and scans.size > 0 and every scan in scans {
     scan.label == scans[0].label and reel.is_named_by(scan.label)
   }
+}
+
+// Whenever the check read the clock, each of its scans was dated within a minute of that time.
+spec fn were_scans_fresh() -> Bool {
+  last Scanner.take_scans returned :scanned(scans)
+    and every Clock.now returned now {
+      every scan in scans {
+        -60_000_000 <= now.micros() - scan.time.micros() <= 60_000_000
+      }
+    }
+}
+
+// So the time that the host took counts toward a scan's age.
+spec fn was_clock_read_last() -> Bool {
+  after FeederHost.identify returned _ { Clock.now called }
 }
 
 // This reel's scan counts for the check, and its part is one that the sheet gives the slot.
