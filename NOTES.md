@@ -1,7 +1,6 @@
 # Notes
 
 ## Open questions about the spec
-- **Can a scan name its slot, or expire?** Today it waits for the next check, however long that takes. So a slot can be released for a reel that isn't on it: one that was scanned and put aside, or whose file only appeared after its own check, as on a slow share. Scanning the slot's barcode with the reel's would close most of this.
 - **Should a new job throw away the waiting scans?** It doesn't, so a station that keeps its `DropFolder` can pass the new job's first check with the old job's scan, even one whose check was canceled. README.md says to open the folder again. If `Job.new` did the clearing, it would need the scanner, and a job that's prepared early would take the running job's scans.
 - **May one reel or one feeder be in two slots?** Both are allowed, since a label's id may be a lot's, and a feeder may have two lanes. Nor is a slot blocked when its feeder answers from another. If the ids are unique, refusing these would catch a feeder that was moved without `unload`, and most late scans.
 - **Can the scanner reuse a file's name,** as when its counter restarts? Such a scan is ignored, even if it's of a wrong reel and an earlier scan is waiting. The alternative is to refuse the check when a used file has changed, which a half-written file would set off too.
@@ -17,10 +16,11 @@
 5. Every slot starts blocked, and a check that fails for any reason leaves its slot blocked and the others as they were.
 6. Nothing but the package can make a release.
 7. A scan counts for one check only. If it was waiting when one of a job's checks ran, it never passes a later one.
+8. A scan that's more than 60 seconds old never releases a slot.
 
 ## Other rules
 - After a check that couldn't read the scans, the next one is refused as if nothing had been scanned, since its scan can't be told from one that was left behind. The operator scans once more. The same goes for the first check after another folder has taken the drop folder's place, as when a share is mounted again.
-- Of several scans that wait for one check, all have to be the same label.
+- Of several scans that wait for one check, all have to be the same label. If one of them is too old, that's the reason given, whatever the labels say, and the feeder isn't asked.
 - In a sheet, a slot may be written as `5.0`, but not as `5.000`, which may mean five thousand. Below the headings, a row whose cells are all empty is skipped.
 - A slot that the job doesn't use is always blocked.
 - A reel is known by the id on its label, and can't be spliced onto a tape that already has it. The same id in two slots isn't noticed.

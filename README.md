@@ -2,7 +2,7 @@
 The check that an operator's station runs when a placement feeder is loaded. It asks the feeder who it is, reads the reel's scanned label, and keeps the slot blocked until both match the job's setup sheet.
 
 ## Using it
-Add it with `stet add DIR line/feeders`, and put `may use files.read, network` under its entry in package.stet. It dials only the host, and reads only the folder, that you hand it.
+Add it with `stet add DIR line/feeders`, and put `may use Clock, files.read, network` under its entry in package.stet. It dials only the host, and reads only the folder, that you hand it.
 
 ```stet
 import grants
@@ -38,7 +38,11 @@ fn main() {
 
 A job isn't saved, so after a restart every slot is blocked. The host has 5 seconds to answer, and the folder 30. Give each job a newly opened `DropFolder`, so that no scan is left over from the last job.
 
-Your tests get a fake host and a fake scanner by saying `with feeders`. feeders.fakes has the rest of what they can do.
+A scan is good for 60 seconds from when its file was written. If any waiting scan is older than that, or is dated more than 60 seconds ahead, the check is refused with `:scan_too_old`, and its scans are used up. The time that the check itself takes counts too. This has two limits:
+- The station's clock and the one that dates the files have to agree. If the files' clock is ahead, a scan lasts that much longer, and if they're over a minute apart, new scans are refused.
+- Within its minute, a scan counts for whichever check comes next, even after an `unload`.
+
+Your tests get a fake host and a fake scanner by saying `with feeders`. `Scanner.scan(reel, age: 65s)` makes a scan that's too old, and feeders.fakes has the rest of what they can do.
 
 ```stet
 import line/feeders { Reel }
@@ -73,9 +77,10 @@ In another terminal, scan a reel with `echo 'R10K;A1;5000;84' > tmp/scans/1.labe
 ## What's proved
 Checks:
 - A slot is released only if the feeder that just answered is the setup's, says that it's in that slot, and the label that was just scanned spells an acceptable part.
+- Each scan behind a release was dated within 60 seconds of the station's clock, read after the feeder had answered.
 - A part is acceptable exactly when it's the slot's part or one of its alternates. No other part is ever accepted onto a tape.
 - A splice is accepted only on a loaded slot, and only for a reel that has a positive quantity and isn't on that tape already. A refused splice forgets the tape exactly when the host said that the right feeder isn't in the slot.
-- A load or a splice that meets those rules goes through, as long as the scanner and the host answer, the waiting scans are all the same label, and the check before it could read its scans.
+- A load or a splice that meets those rules goes through, as long as the scanner and the host answer, the waiting scans are all the same label and stay within their minute, and the check before it could read its scans.
 - Each check asks for the scans exactly once. If it doesn't get them, the job's next check is refused.
 - Every slot starts blocked. A load or a splice leaves its slot blocked exactly when it fails, and changes no other slot. A job is ready exactly when none of its slots is blocked.
 

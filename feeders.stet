@@ -35,6 +35,9 @@ pub port FeederHost {
   identify(slot: Slot) within 5s -> found(Identity) | empty | unreachable(Text) | garbled
 }
 
+// How long a scan is good for. It may be dated as far ahead, since the scanner has its own clock.
+const max_scan_age = 60s
+
 // What the scanner read, and when, by the scanner's clock.
 pub data Scan { label: List<u8>, time: Moment }
 
@@ -112,7 +115,7 @@ pub fn Job.is_ready(self) -> Bool {
 
 // Checks the feeder in this slot and the reel that was just scanned, and unblocks the slot if they
 // match the setup. If it fails, the slot is blocked, even if it wasn't before.
-pub fn Job.load(edit self, slot: Slot) fails Refusal uses FeederHost, Scanner {
+pub fn Job.load(edit self, slot: Slot) fails Refusal uses Clock, FeederHost, Scanner {
   claim @is_blocked(slot) == fails
   claim @differs_only_in(slot, old self)
   claim Scanner.take_scans.calls.size == 1
@@ -132,14 +135,15 @@ pub fn Job.load(edit self, slot: Slot) fails Refusal uses FeederHost, Scanner {
   }
 
   @unload(slot)
-  reel = scanned_reel(edit @has_missed_scans)
-  @releases[slot] = verify(@setup, slot, reel)
+  scans = use_up_scans(edit @has_missed_scans)
+  reel = scanned_reel(scans)
+  @releases[slot] = verify(@setup, slot, reel, scans)
   @tapes[slot] = [reel]
 }
 
 // Checks the reel that was just scanned as the next on a loaded slot's tape. If it fails, the slot
 // is blocked until a splice or a load succeeds.
-pub fn Job.splice(edit self, slot: Slot) fails Refusal uses FeederHost, Scanner {
+pub fn Job.splice(edit self, slot: Slot) fails Refusal uses Clock, FeederHost, Scanner {
   spec tape_before = (old self).tape(slot)
 
   claim @is_blocked(slot) == fails
@@ -167,9 +171,10 @@ pub fn Job.splice(edit self, slot: Slot) fails Refusal uses FeederHost, Scanner 
   }
 
   _ = @releases.swap_remove(slot)
-  reel = scanned_reel(edit @has_missed_scans)
+  scans = use_up_scans(edit @has_missed_scans)
+  reel = scanned_reel(scans)
   if @tape(slot).is_empty() { fail :not_loaded }
-  release = verify(@setup, slot, reel) catch refusal {
+  release = verify(@setup, slot, reel, scans) catch refusal {
     if refusal.shows_feeder_moved() { @unload(slot) }
     fail refusal
   }
@@ -191,9 +196,9 @@ pub fn Job.unload(edit self, slot: Slot) {
   _ = @tapes.swap_remove(slot)
 }
 
-// Uses up the waiting scans. A check does this before anything else can fail, since a scan that was
+// Returns the waiting scans. A check does this before anything else can fail, since a scan that was
 // left behind would be taken for the next reel's.
-fn scanned_reel(edit has_missed_scans: Bool) -> Reel fails Refusal {
+fn use_up_scans(edit has_missed_scans: Bool) -> List<Scan> fails Refusal {
   may_be_old = replace(edit has_missed_scans, true)
   scans = match Scanner.take_scans() {
     :scanned(scans) => scans
@@ -207,12 +212,22 @@ fn scanned_reel(edit has_missed_scans: Bool) -> Reel fails Refusal {
 
   // The last check's scans can't be told from this one's, so the reel has to be scanned again.
   if may_be_old { fail :no_scan }
+  scans
+}
+
+fn scanned_reel(scans: [Scan]) -> Reel fails Refusal {
+  refuse_if_too_old(scans)
 
   // A label that was scanned twice is harmless, but of two labels either might be the loaded
   // reel's.
   scan = scans.first() else fail :no_scan
   if scans.any(other => other.label != scan.label) { fail :several_scans }
   Reel.from_label(scan.label) catch e { fail :bad_label(e) }
+}
+
+fn refuse_if_too_old(scans: [Scan]) fails Refusal {
+  now = Clock.now()
+  if scans.any(scan => (now - scan.time).abs() > max_scan_age) { fail :scan_too_old }
 }
 
 fn identify(slot: Slot) -> Identity fails Refusal {
@@ -226,10 +241,14 @@ fn identify(slot: Slot) -> Identity fails Refusal {
   }
 }
 
-fn verify(setup: Setup, slot: Slot, reel: Reel) -> Release fails Refusal {
+fn verify(setup: Setup, slot: Slot, reel: Reel, scans: [Scan]) -> Release fails Refusal {
   row = setup.get(slot) else fail :unknown_slot
   identity = identify(slot)
-  releases.issue(row, identity, reel) catch e { fail :mismatch(e) }
+  release = releases.issue(row, identity, reel) catch e { fail :mismatch(e) }
+
+  // A scan's minute may have run out while the host was answering.
+  refuse_if_too_old(scans)
+  release
 }
 
 // The release is of the feeder that has just answered, and of the only label that was just scanned.
@@ -271,6 +290,7 @@ spec fn was_clock_read_last() -> Bool {
 // This reel's scan counts for the check, and its part is one that the sheet gives the slot.
 spec fn Job.was_offered(self, reel: Reel, slot: Slot) -> Bool {
   was_scanned(reel)
+    and were_scans_fresh()
     and not @has_missed_scans
     and @setup.get(slot) is some(row)
     and (reel.part == row.part or row.alternates.has(reel.part))

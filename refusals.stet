@@ -6,6 +6,7 @@ import ./releases { Mismatch }
 pub type Refusal =
   | unknown_slot
   | no_scan
+  | scan_too_old
   | several_scans
   | bad_label(LabelError)
   | no_feeder
@@ -22,6 +23,7 @@ pub Refusal is Shown {
     match self {
       :unknown_slot => "this job doesn't use that slot"
       :no_scan => "scan the reel's label first"
+      :scan_too_old => "a scan is too old, so scan again, and if this recurs, check the clocks"
       :several_scans => "different labels were scanned, so scan just this reel's again"
       :bad_label(error) => "{error}"
       :no_feeder => "there's no feeder in the slot"

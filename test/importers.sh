@@ -14,7 +14,7 @@ stet add "$package" line/feeders > add.log 2>&1 || { cat add.log; exit 1; }
 # Nobody who adds the package is warned that it could panic or hang.
 if grep -i 'unproved\|panic' add.log; then exit 1; fi
 
-echo '  may use files.read, network' >> package.stet
+echo '  may use Clock, files.read, network' >> package.stet
 
 # The demo builds with just the grants that README.md gives, and no trust.
 sed 's#^import feeders#import line/feeders#' "$package/demo/station.stet" > src/main.stet

@@ -1,6 +1,7 @@
 #!/usr/bin/env python3
 """Runs the built demo station against a real socket and a real drop folder."""
 import itertools
+import os
 import pathlib
 import socket
 import subprocess
@@ -42,8 +43,11 @@ class Station:
         return self.process.wait(30)
 
 
-def scan(scans, label):
-    (scans / f"{next(scan_numbers)}.label").write_text(label)
+def scan(scans, label, age=0):
+    path = scans / f"{next(scan_numbers)}.label"
+    path.write_text(label)
+    if age:
+        os.utime(path, (time.time() - age,) * 2)
 
 
 def run_a_shift(program, scans):
@@ -57,6 +61,9 @@ def run_a_shift(program, scans):
     expect(None, "load 1", "slot 1 blocked: scan the reel's label first")
     expect(capacitor, "load 1", "slot 1 blocked: C100N is neither R10K nor one of its alternates")
     expect(resistor.replace("5000", "5001"), "load 1", "slot 1 blocked: the label's check digits")
+    for age in (65, -65):
+        scan(scans, resistor, age)
+        expect(resistor, "load 1", "slot 1 blocked: a scan is too old, so scan again")
     expect(resistor, "load 1", "slot 1 released: R10K from A1 on F-100")
     expect(capacitor, "load 2", "slot 2 blocked: the feeder is F-999, and should be F-200")
     del feeders["2"]

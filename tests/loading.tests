@@ -1,5 +1,7 @@
-import feeders { FeederHost, Identity, Job, PartNumber, Scan, Scanner }
+import feeders { FeederHost, Identity, Job, PartNumber, Scan, Scanner, Slot }
 import io
+import sim
+import tasks
 import ./bench { new_job, reel_of }
 
 with feeders
@@ -125,4 +127,43 @@ test "a scan that one check couldn't read doesn't pass the next" {
 
   Scanner.scan(reel_of("R10K"))
   job.load(1)
+}
+
+test "a scan is good for exactly a minute, either way" {
+  sim.set_max_delay(0ms)  // Otherwise the check itself takes a few milliseconds.
+  var job = new_job()
+  direction = each(1, -1)
+  FeederHost.plug_in(1, "F-1")
+  Scanner.scan(reel_of("R10K"), age: 60s * direction)
+  job.load(1)
+
+  Scanner.scan(reel_of("R10K"), age: each(60s + 1us, 24h * 365 * 20_000) * direction)
+  expect job.load(1) fails :scan_too_old
+  expect job.is_blocked(1)
+}
+
+type SlowHost {}
+
+SlowHost is FeederHost {
+  fn identify(self, slot: Slot) -> FeederHost.identify {
+    _ = tasks.sleep(4s)
+    :found(Identity { feeder: "F-1", slot })
+  }
+}
+
+test "a scan whose minute runs out while the host is answering is refused" {
+  var job = new_job()
+  with FeederHost = SlowHost {} {
+    Scanner.scan(reel_of("R10K"), age: 55s)
+    job.load(1)
+
+    Scanner.scan(reel_of("R10K", "REEL-2"), age: 57s)
+    if each(true, false) {
+      expect job.load(1) fails :scan_too_old
+    } else {
+      expect job.splice(1) fails :scan_too_old
+    }
+
+    expect job.is_blocked(1)
+  }
 }

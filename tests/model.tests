@@ -22,7 +22,16 @@ table Part       | number: Str | fits_1: Bool | fits_2: Bool {
 
 // What can be wrong during a check. Each of the three may go wrong by itself, or with the others.
 type FeederFault = missing | swapped | misplaced | host_down
-type ScanFault = not_scanned | scanner_down | misread | not_a_label | two_labels
+
+type ScanFault =
+  | not_scanned
+  | scanner_down
+  | too_old
+  | dated_ahead
+  | after_an_old_one
+  | misread
+  | not_a_label
+  | two_labels
 
 data Check {
   slot: AnySlot,
@@ -62,6 +71,12 @@ fn stage(check: Check) {
   match check.scan_fault {
     none | some(:scanner_down) => Scanner.scan_label(label)
     some(:not_scanned) => {}
+    some(:too_old) => Scanner.scan_label(label, age: 61s)
+    some(:dated_ahead) => Scanner.scan_label(label, age: -61s)
+    some(:after_an_old_one) => {
+      Scanner.scan(Reel { ..check.reel(), id: "OTHER" }, age: 1h)
+      Scanner.scan_label(label)
+    }
     some(:misread) => Scanner.scan_label(label.replace("REEL", "RFEL"))
     some(:not_a_label) => Scanner.scan_label("WHO;7;21")
     some(:two_labels) => {
@@ -81,6 +96,10 @@ fn Model.read_scan(edit self, check: Check) {
   }
 
   if follows_failure or check.scan_fault == :not_scanned { fail Refusal.no_scan }
+  if check.scan_fault is some(:too_old | :dated_ahead | :after_an_old_one) {
+    fail Refusal.scan_too_old
+  }
+
   if check.scan_fault == :two_labels { fail Refusal.several_scans }
   if check.scan_fault == :misread { fail Refusal.bad_label(:wrong_check_digits) }
   if check.scan_fault == :not_a_label { fail Refusal.bad_label(:not_a_label) }

@@ -27,6 +27,11 @@ fn scan(id: ReelId) {
   Fs.write_file("scans/{id}.label", reel_of("R10K", id).label())
 }
 
+fn drop_dated(name: Str, label: Str, time: Moment) {
+  Fs.write_file("scans/{name}", label)
+  file_details.set_times("scans/{name}", FileTime.of(time), FileTime.of(time))
+}
+
 test "a scan that was missed while the folder was away releases no other slot, in any job" {
   var job = twin_job()
   with Scanner = open_folder() {
@@ -69,10 +74,11 @@ test "whatever fails, a slot that wasn't scanned for is never released" {
       expect job.load(2) fails _
     })
 
-    // Once the faults are over, it takes two scans at most to get going again.
-    scan("A2")
+    // Once the faults are over, it takes two scans at most to get going again. One fault makes the
+    // station's clock jump, so these are dated as if the two clocks had been set to agree again.
+    drop_dated("A2.label", reel_of("R10K", "A2").label(), Clock.now())
     job.load(2) catch _ {
-      scan("A3")
+      drop_dated("A3.label", reel_of("R10K", "A3").label(), Clock.now())
       job.load(2)
     }
 
@@ -90,17 +96,12 @@ test "a check that finds no feeder still uses up its scan" {
   }
 }
 
-fn drop_dated(name: Str, label: Str, time: Moment) {
-  Fs.write_file("scans/{name}", label)
-  file_details.set_times("scans/{name}", FileTime.of(time), FileTime.of(time))
-}
-
 test "a scan from over a minute ago is refused, and used up" {
   var job = one_part_job()
   FeederHost.plug_in(1, "F-1")
   with Scanner = open_folder() {
     drop_dated("1.label", label_a1, Clock.now() - 65s)
-    expect job.load(1) fails _
+    expect job.load(1) fails :scan_too_old
     expect job.load(1) fails :no_scan
 
     drop_dated("2.label", label_a1, Clock.now() - 55s)
@@ -118,7 +119,7 @@ test "a scan that's dated over a minute ahead is refused, even beside a fresh on
 
     drop_dated("2.label", label_b1, Clock.now())
     drop_dated("3.label", label_b1, Clock.now() + 65s)
-    expect job.splice(1) fails _
+    expect job.splice(1) fails :scan_too_old
     expect job.is_blocked(1) and job.tape(1) == [reel_of("R10K", "A1")]
 
     drop_dated("4.label", label_b1, Clock.now())
@@ -133,6 +134,6 @@ test "the scan of a reel that was put aside releases nothing an hour later" {
   with Scanner = open_folder() {
     scan("A1")
     _ = tasks.sleep(1h)
-    expect job.load(1) fails _
+    expect job.load(1) fails :scan_too_old
   }
 }
