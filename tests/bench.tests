@@ -18,6 +18,7 @@ pub fn one_part_job() -> Job {
 
 pub const label_a1 = "R10K;A1;5000;84"
 pub const label_b1 = "R10K;B1;5000;63"
+pub const label_c1 = "R10K;C1;5000;42"
 
 pub fn reel_of(part: PartNumber, id: ReelId = "REEL-1") -> Reel {
   Reel { part, id, quantity: 5000 }
