@@ -69,6 +69,15 @@ pub unique type Job {
     @setup.get(slot) is some(row)
       and every reel in tape { reel.part == row.part or row.alternates.has(reel.part) }
   }
+  // No reel is in two slots: no two tapes share an id, and a slot runs from the end of its tape.
+  claim every slot, tape in @tapes {
+    every other, other_tape in @tapes {
+      other == slot or every reel in tape { not has_id(other_tape, reel.id) }
+    }
+  }
+  claim every slot, release in @releases {
+    @tapes.get(slot) is some(tape) and tape.last() == release.reel()
+  }
   // Even a method that's added later can't release a slot without a fresh scan and the feeder's
   // word.
   claim every pub method {
@@ -294,6 +303,10 @@ spec fn Job.was_offered(self, reel: Reel, slot: Slot) -> Bool {
     and not @has_missed_scans
     and @setup.get(slot) is some(row)
     and (reel.part == row.part or row.alternates.has(reel.part))
+}
+
+spec fn has_id(tape: [Reel], id: ReelId) -> Bool {
+  any reel in tape { reel.id == id }
 }
 
 spec fn can_continue(tape: [Reel], reel: Reel) -> Bool {
