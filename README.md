@@ -36,6 +36,8 @@ fn main() {
 | `job.is_blocked(slot)`, `job.blocked_slots()`, `job.is_ready()` | Say what's still blocked. |
 | `job.tape(slot)` | Lists the reels that were accepted on the slot's tape. |
 
+A reel's id has to be unique. A load or a splice is refused with `:on_another_tape(slot)` while it's anywhere on that other slot's tape, even if that slot is blocked. It's free again once the tape is forgotten, as by `unload`.
+
 A job isn't saved, so after a restart every slot is blocked. The host has 5 seconds to answer, and the folder 30. Give each job a newly opened `DropFolder`, so that no scan is left over from the last job.
 
 A scan is good for 60 seconds from when its file was written. If any waiting scan is older than that, or is dated more than 60 seconds ahead, the check is refused with `:scan_too_old`, and its scans are used up. The time that the check itself takes counts too. This has two limits:
@@ -80,6 +82,7 @@ Checks:
 - Each scan behind a release was dated within 60 seconds of the station's clock, read after the feeder had answered.
 - A part is acceptable exactly when it's the slot's part or one of its alternates. No other part is ever accepted onto a tape.
 - A splice is accepted only on a loaded slot, and only for a reel that has a positive quantity and isn't on that tape already. A refused splice forgets the tape exactly when the host said that the right feeder isn't in the slot.
+- No reel id is ever on two tapes of a job, and a released slot's reel is the last on its tape.
 - A load or a splice that meets those rules goes through, as long as the scanner and the host answer, the waiting scans are all the same label and stay within their minute, and the check before it could read its scans.
 - Each check asks for the scans exactly once. If it doesn't get them, the job's next check is refused.
 - Every slot starts blocked. A load or a splice leaves its slot blocked exactly when it fails, and changes no other slot. A job is ready exactly when none of its slots is blocked.

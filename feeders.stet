@@ -146,7 +146,9 @@ pub fn Job.load(edit self, slot: Slot) fails Refusal uses Clock, FeederHost, Sca
   @unload(slot)
   scans = use_up_scans(edit @has_missed_scans)
   reel = scanned_reel(scans)
-  @releases[slot] = verify(@setup, slot, reel, scans)
+  release = verify(@setup, slot, reel, scans)
+  if @slot_holding(reel.id) is some(other) { fail :on_another_tape(other) }
+  @releases[slot] = release
   @tapes[slot] = [reel]
 }
 
@@ -192,6 +194,7 @@ pub fn Job.splice(edit self, slot: Slot) fails Refusal uses Clock, FeederHost, S
 
   // This is the running reel's label, scanned by mistake, and it says nothing of the new reel.
   if @tape(slot).any(earlier => earlier.id == reel.id) { fail :already_on_tape }
+  if @slot_holding(reel.id) is some(other) { fail :on_another_tape(other) }
   @tapes.get_or_insert(slot, []).push(reel)
   @releases[slot] = release
 }
@@ -203,6 +206,20 @@ pub fn Job.unload(edit self, slot: Slot) {
 
   _ = @releases.swap_remove(slot)
   _ = @tapes.swap_remove(slot)
+}
+
+// Returns the slot whose tape has this reel, whether or not it's blocked.
+fn Job.slot_holding(self, id: ReelId) -> Slot? {
+  claim if result is some(slot) { has_id(@tape(slot), id) }
+  claim if result is none {
+    every _, tape in @tapes { not has_id(tape, id) }
+  }
+
+  for slot, tape in @tapes {
+    if tape.any(reel => reel.id == id) { return slot }
+  }
+
+  none
 }
 
 // Returns the waiting scans. A check does this before anything else can fail, since a scan that was
@@ -296,13 +313,15 @@ spec fn was_clock_read_last() -> Bool {
   after FeederHost.identify returned _ { Clock.now called }
 }
 
-// This reel's scan counts for the check, and its part is one that the sheet gives the slot.
+// This reel's scan counts for the check, its part is one that the sheet gives the slot, and it's in
+// no other slot.
 spec fn Job.was_offered(self, reel: Reel, slot: Slot) -> Bool {
   was_scanned(reel)
     and were_scans_fresh()
     and not @has_missed_scans
     and @setup.get(slot) is some(row)
     and (reel.part == row.part or row.alternates.has(reel.part))
+    and every other: Slot { other == slot or not has_id(@tape(other), reel.id) }
 }
 
 spec fn has_id(tape: [Reel], id: ReelId) -> Bool {

@@ -1,5 +1,6 @@
 // Why a slot stays blocked, in words for the operator.
 
+import ./names { Slot }
 import ./reels { LabelError }
 import ./releases { Mismatch }
 
@@ -14,6 +15,7 @@ pub type Refusal =
   | not_loaded
   | empty_reel
   | already_on_tape
+  | on_another_tape(Slot)
   | scanner_failed(Text)
   | host_failed(Text)
   | canceled
@@ -31,6 +33,7 @@ pub Refusal is Shown {
       :not_loaded => "the slot has no reel to splice onto, so load it"
       :empty_reel => "the new reel is empty"
       :already_on_tape => "that reel is already on this tape, so scan the new one"
+      :on_another_tape(slot) => "that reel is on slot {slot}'s tape, so scan this slot's reel"
       :scanner_failed(reason) => "the scans can't be read: {reason}"
       :host_failed(reason) => "the feeder can't be identified: {reason}"
       :canceled => "the check was canceled"

@@ -73,6 +73,7 @@ def run_a_shift(program, scans):
     assert station.status == "ready to run"
 
     expect(line_of("R10K-B", "A2", "0"), "splice 1", "slot 1 blocked: the new reel is empty")
+    expect(line_of("R10K-B", "B1", "10"), "splice 1", "slot 1 blocked: that reel is on slot 2's")
     expect(line_of("R10K-B", "A3", "10"), "splice 1", "slot 1 released: R10K-B from A3 on F-100")
 
     # The host first stops answering, and then stops listening.

@@ -11,7 +11,7 @@ test "every slot is blocked until it's loaded" {
   expect job.blocked_slots() == [1, 2] and not job.is_ready()
 
   FeederHost.plug_in(2, "F-2")
-  Scanner.scan(reel_of("C100N"))
+  Scanner.scan(reel_of("C100N", "REEL-2"))
   job.load(2)
   expect job.blocked_slots() == [1] and not job.is_ready()
 

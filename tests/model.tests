@@ -42,7 +42,7 @@ data Check {
   scan_fault: ScanFault? = none,
 }
 
-type ReelNumber = Int where 1 <= it <= 4
+type ReelNumber = Int where 1 <= it <= 6
 type Step = load(Check) | splice(Check) | unload(AnySlot)
 
 fn Check.reel(self) -> Reel {
@@ -125,10 +125,19 @@ fn match_setup(check: Check) {
   }
 }
 
+fn Model.look_on_other_tapes(self, check: Check) {
+  for number, slot in @slots {
+    if number != check.slot and slot.tape.any(reel => reel.id == check.reel().id) {
+      fail Refusal.on_another_tape(number)
+    }
+  }
+}
+
 fn Model.load(edit self, check: Check) {
   @slots[check.slot] = ModelSlot {}
   @read_scan(check)
   match_setup(check)
+  @look_on_other_tapes(check)
   @slots[check.slot] = ModelSlot { is_running: true, tape: [check.reel()] }
 }
 
@@ -142,8 +151,11 @@ fn Model.splice(edit self, check: Check) {
   match_setup(check)
   if check.is_empty { fail Refusal.empty_reel }
   if slot.tape.any(reel => reel.id == check.reel().id) { fail Refusal.already_on_tape }
-  slot.tape.push(check.reel())
-  slot.is_running = true
+  @look_on_other_tapes(check)
+  @slots[check.slot] = ModelSlot {
+    is_running: true,
+    tape: @slots[check.slot].tape + [check.reel()],
+  }
 }
 
 fn refusal_of(check: fn() fails Refusal) -> Refusal? {
@@ -189,7 +201,7 @@ fn run_shift(steps: [Step]) {
 fn after_loading(steps: [Step]) -> List<Step> {
   var all: List<Step> = [
     :load(Check { slot: 1, part: :resistor, reel_number: 1 }),
-    :load(Check { slot: 2, part: :capacitor, reel_number: 1 }),
+    :load(Check { slot: 2, part: :capacitor, reel_number: 5 }),
   ]
 
   all.extend(steps)
@@ -220,10 +232,13 @@ test "every mix of faults in a load or a splice is followed as the model says" {
   scan_fault = each(ScanFault.all.map(fault => some(fault)) + [none])
   for slot in 1..=3 {
     for part in Part.all {
-      for (reel_number, is_empty) in [(1, false), (1, true), (2, false), (2, true)] {
-        check = Check { slot, part, reel_number, is_empty, feeder_fault, scan_fault }
-        run_with_sequels(:load(check))
-        run_with_sequels(:splice(check))
+      // These are slot 1's reel, a new one, and slot 2's.
+      for reel_number in [1, 2, 5] {
+        for is_empty in [false, true] {
+          check = Check { slot, part, reel_number, is_empty, feeder_fault, scan_fault }
+          run_with_sequels(:load(check))
+          run_with_sequels(:splice(check))
+        }
       }
     }
   }

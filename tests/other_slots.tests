@@ -25,7 +25,7 @@ fn running_job() -> Job {
 
 test "a reel's id releases no other slot, whatever its part, until its tape is forgotten" {
   var job = running_job()
-  expect load(edit job, 2, each(label_a1, "R10K-B;A1;300;78")) fails _
+  expect load(edit job, 2, each(label_a1, "R10K-B;A1;300;78")) fails :on_another_tape(1)
   expect job.blocked_slots() == [2, 3]
 
   load(edit job, 1, label_a1)
@@ -40,7 +40,7 @@ test "a reel from anywhere on a blocked slot's tape can't be spliced onto anothe
   expect job.splice(1) fails :no_scan
 
   load(edit job, 2, label_c1)
-  expect splice(edit job, 2, label_a1) fails _
+  expect splice(edit job, 2, label_a1) fails :on_another_tape(1)
   expect job.blocked_slots() == [1, 2, 3]
   expect job.tape(1) == [reel_of("R10K", "A1"), reel_of("R10K", "B1")]
   expect job.tape(2) == [reel_of("R10K", "C1")]
