@@ -26,6 +26,12 @@ test "a sheet with no slots, or with a slot twice, is refused" {
   expect Setup.parse("{header}1,F-1,A,\n01,F-2,B,\n") fails :repeated_slot(1)
 }
 
+test "a sheet that gives one feeder two slots is refused" {
+  sheet = "{header}1,F-1,R10K,R10K-B\n2,F-2,R10K,R10K-B\n3,F-3,R10K,\n"
+  expect Setup.parse("{sheet}4,F-1,C100N,\n") fails _
+  expect Setup.parse("{sheet}4,f-1,C100N,\n").slots() == [1, 2, 3, 4]
+}
+
 test "a row that's incomplete or misspelled is refused" {
   row = each("-1,F-1,A,", "one,F-1,A,", "1,,A,", "1,F-1,,", "1,F-1,A;B,", "1,F-1,A", "1,F-1,A,B,C")
   expect Setup.parse("{header}{row}\n") fails :unreadable(_)
