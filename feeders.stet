@@ -87,6 +87,12 @@ pub unique type Job {
       }
     }
   }
+  // Nor can it leave a slot loaded whose feeder has answered for another.
+  claim every pub method {
+    every slot: Slot {
+      if @has_feeder_answered_elsewhere(slot) { @is_blocked(slot) and @tape(slot).is_empty() }
+    }
+  }
 
 pub fn Job.new(take setup: Setup) -> Job {
   claim identical(result.setup, setup)
@@ -343,6 +349,16 @@ spec fn Job.was_feeder_in_doubt(self, slot: Slot) -> Bool {
 spec fn Job.has_feeder_moved(self, slot: Slot) -> Bool {
   (FeederHost.identify returned :empty or FeederHost.identify returned :found(_))
     and @was_feeder_in_doubt(slot)
+}
+
+// The host was asked about some other slot, and named this slot's feeder, in time or not.
+spec fn Job.has_feeder_answered_elsewhere(self, slot: Slot) -> Bool {
+  @setup.get(slot) is some(row)
+    and any FeederHost.identify(asked) returned reply {
+      asked != slot
+        and reply is :found(identity) | :cut_short(:found(identity))
+        and identity.feeder == row.feeder
+    }
 }
 
 spec fn Job.differs_only_in(self, slot: Slot, before: Job) -> Bool {

@@ -21,6 +21,10 @@ pub type Setup { rows: Map<Slot, SlotSetup> }
   // With no slots, a job would be ready before anything had been checked.
   claim @rows.size > 0
   claim every slot, row in @rows { row.slot == slot }
+  // A feeder can't be in two places.
+  claim every slot, row in @rows {
+    every other, other_row in @rows { other == slot or other_row.feeder != row.feeder }
+  }
 
 pub type SetupError = no_slots | repeated_slot(Slot) | bad_alternate(Slot) | unreadable(Text)
 
