@@ -38,6 +38,8 @@ fn main() {
 
 A reel's id has to be unique. A load or a splice is refused with `:on_another_tape(slot)` while it's anywhere on that other slot's tape, even if that slot is blocked. It's free again once the tape is forgotten, as by `unload`.
 
+A feeder's id has to be unique too. If the reply to a check names the feeder that the sheet gives another slot, that slot is blocked as well, and its tape is forgotten, whichever slot the feeder says it's in. A check that's refused before it asks the host, as for its scan or for a slot that the job doesn't use, can't notice this.
+
 A job isn't saved, so after a restart every slot is blocked. The host has 5 seconds to answer, and the folder 30. Give each job a newly opened `DropFolder`, so that no scan is left over from the last job.
 
 A scan is good for 60 seconds from when its file was written. If any waiting scan is older than that, or is dated more than 60 seconds ahead, the check is refused with `:scan_too_old`, and its scans are used up. The time that the check itself takes counts too. This has two limits:
@@ -71,7 +73,7 @@ In another terminal, scan a reel with `echo 'R10K;A1;5000;84' > tmp/scans/1.labe
 
 ## Formats
 - **Names** of parts, feeders and reels are printable ASCII, with no semicolon and no space at either end. They're compared exactly, so case matters. A slot is a whole number from 0.
-- **A setup sheet** is CSV with the columns `slot`, `feeder`, `part` and `alternates`, the last separated by semicolons. Other columns are ignored. A sheet with no slots, or with a slot or one of those columns twice, is refused.
+- **A setup sheet** is CSV with the columns `slot`, `feeder`, `part` and `alternates`, the last separated by semicolons. Other columns are ignored. A sheet with no slots, or with a slot, a feeder or one of those columns twice, is refused.
 - **A label** is `PART;REEL;QUANTITY;` and two check digits. To work those out, start with 1, and for each byte before them multiply by 10, add the byte, and keep the remainder by 97. `reel.label()` prints one.
 - **The drop folder** gets a file of at most 8 KB for each scan, under a name that ends in `.label` and is never reused. Each check uses up all the new files, and those that were there when the folder was opened don't count. The package removes none. You may remove or rename a used one, since it's also known by its inode, size and time of writing, but a copy counts as a new scan.
 - **The protocol** is one question and one reply for each TCP connection. Each is a line of at most 1,024 bytes, with check digits as on a label. `WHO;7;21` asks about slot 7. The reply is the feeder's id and the slot that it says it's in, as in `FEEDER;F-100;7;54`, or `EMPTY;55`.
@@ -85,7 +87,8 @@ Checks:
 - No reel id is ever on two tapes of a job, and a released slot's reel is the last on its tape.
 - A load or a splice that meets those rules goes through, as long as the scanner and the host answer, the waiting scans are all the same label and stay within their minute, and the check before it could read its scans.
 - Each check asks for the scans exactly once. If it doesn't get them, the job's next check is refused.
-- Every slot starts blocked. A load or a splice leaves its slot blocked exactly when it fails, and changes no other slot. A job is ready exactly when none of its slots is blocked.
+- Every slot starts blocked. A load or a splice leaves its slot blocked exactly when it fails, and changes no other slot, except as below. A job is ready exactly when none of its slots is blocked.
+- If the host names a slot's feeder when it's asked about another slot, the first slot is blocked and its tape is forgotten. No setup gives a feeder two slots.
 
 Names:
 - A release has the part, the reel id and the quantity that its label spells, with the names byte for byte. Every well-formed label is read, and `reel.label()` prints one that reads back.

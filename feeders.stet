@@ -152,7 +152,7 @@ pub fn Job.load(edit self, slot: Slot) fails Refusal uses Clock, FeederHost, Sca
   @unload(slot)
   scans = use_up_scans(edit @has_missed_scans)
   reel = scanned_reel(scans)
-  release = verify(@setup, slot, reel, scans)
+  release = @verify(slot, reel, scans)
   if @slot_holding(reel.id) is some(other) { fail :on_another_tape(other) }
   @releases[slot] = release
   @tapes[slot] = [reel]
@@ -191,7 +191,7 @@ pub fn Job.splice(edit self, slot: Slot) fails Refusal uses Clock, FeederHost, S
   scans = use_up_scans(edit @has_missed_scans)
   reel = scanned_reel(scans)
   if @tape(slot).is_empty() { fail :not_loaded }
-  release = verify(@setup, slot, reel, scans) catch refusal {
+  release = @verify(slot, reel, scans) catch refusal {
     if refusal.shows_feeder_moved() { @unload(slot) }
     fail refusal
   }
@@ -262,8 +262,16 @@ fn refuse_if_too_old(scans: [Scan]) fails Refusal {
   if scans.any(scan => (now - scan.time).abs() > max_scan_age) { fail :scan_too_old }
 }
 
-fn identify(slot: Slot) -> Identity fails Refusal {
-  match FeederHost.identify(slot) {
+// Asks who is in the slot, and unloads any other slot whose feeder that turns out to be.
+fn Job.identify(edit self, slot: Slot) -> Identity fails Refusal {
+  reply = FeederHost.identify(slot)
+
+  // A reply that's too late to pass this check still shows where its feeder is.
+  if reply is :found(identity) | :cut_short(:found(identity)) {
+    if @setup.slot_of(identity.feeder) is some(home) and home != slot { @unload(home) }
+  }
+
+  match reply {
     :found(identity) => identity
     :empty => fail :no_feeder
     :unreachable(reason) => fail :host_failed(reason)
@@ -273,9 +281,9 @@ fn identify(slot: Slot) -> Identity fails Refusal {
   }
 }
 
-fn verify(setup: Setup, slot: Slot, reel: Reel, scans: [Scan]) -> Release fails Refusal {
-  row = setup.get(slot) else fail :unknown_slot
-  identity = identify(slot)
+fn Job.verify(edit self, slot: Slot, reel: Reel, scans: [Scan]) -> Release fails Refusal {
+  row = copy (@setup.get(slot) else fail :unknown_slot)
+  identity = @identify(slot)
   release = releases.issue(row, identity, reel) catch e { fail :mismatch(e) }
 
   // A scan's minute may have run out while the host was answering.
@@ -361,9 +369,11 @@ spec fn Job.has_feeder_answered_elsewhere(self, slot: Slot) -> Bool {
     }
 }
 
+// Every other slot is as it was, unless its feeder has just answered for this one.
 spec fn Job.differs_only_in(self, slot: Slot, before: Job) -> Bool {
   identical(@setup, before.setup) and every other: Slot {
     other == slot
+      or @has_feeder_answered_elsewhere(other)
       or (identical(@release(other), before.release(other)) and @tape(other) == before.tape(other))
   }
 }

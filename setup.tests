@@ -28,7 +28,7 @@ test "a sheet with no slots, or with a slot twice, is refused" {
 
 test "a sheet that gives one feeder two slots is refused" {
   sheet = "{header}1,F-1,R10K,R10K-B\n2,F-2,R10K,R10K-B\n3,F-3,R10K,\n"
-  expect Setup.parse("{sheet}4,F-1,C100N,\n") fails _
+  expect Setup.parse("{sheet}4,F-1,C100N,\n") fails :repeated_feeder("F-1")
   expect Setup.parse("{sheet}4,f-1,C100N,\n").slots() == [1, 2, 3, 4]
 }
 
@@ -45,6 +45,7 @@ test "a sheet's errors say where to look" {
   sheet = each(
     (header, "the setup sheet has no slots"),
     ("{header}1,F-1,A,\n1,F-2,B,\n", "the setup sheet lists slot 1 twice"),
+    ("{header}1,F-1,A,\n2, F-1 ,B,\n", "the setup sheet gives feeder F-1 two slots"),
     ("{header}4,F-1,A,B;\u{b5}F\n", "an alternate for slot 4 isn't a part number"),
     ("{header}1,F-1,A,\n2,F-2,,\n", "line 3"),
     ("{header}1,F-1,A,\n2,F-2,BAV99,215,\n", "line 3 doesn't have one cell for each heading"),

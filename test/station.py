@@ -76,6 +76,14 @@ def run_a_shift(program, scans):
     expect(line_of("R10K-B", "B1", "10"), "splice 1", "slot 1 blocked: that reel is on slot 2's")
     expect(line_of("R10K-B", "A3", "10"), "splice 1", "slot 1 released: R10K-B from A3 on F-100")
 
+    # Slot 1's feeder turns up in slot 2, and then each goes back.
+    feeders["2"] = "F-100"
+    expect(capacitor, "load 2", "slot 2 blocked: the feeder is F-100, and should be F-200")
+    assert station.status == "waiting for [1, 2]"
+    feeders["2"] = "F-200"
+    expect(resistor, "load 1", "slot 1 released")
+    expect(capacitor, "load 2", "slot 2 released")
+
     # The host first stops answering, and then stops listening.
     port = station.listener.getsockname()[1]
     station.listener.shutdown(socket.SHUT_RDWR)

@@ -21,7 +21,7 @@ table Part       | number: Str | fits_1: Bool | fits_2: Bool {
 }
 
 // What can be wrong during a check. Each of the three may go wrong by itself, or with the others.
-type FeederFault = missing | swapped | misplaced | host_down
+type FeederFault = missing | swapped | misplaced | swapped_and_misplaced | host_down
 
 type ScanFault =
   | not_scanned
@@ -55,13 +55,16 @@ fn Check.reel(self) -> Reel {
 
 fn Check.other_slot(self) -> Int { @slot % 3 + 1 }
 
+fn Check.is_swapped(self) -> Bool { @feeder_fault is some(:swapped | :swapped_and_misplaced) }
+
 fn feeder_of(slot: Int) -> FeederId { FeederId("F-{slot}") }
 
 fn stage(check: Check) {
   FeederHost.is_down = check.feeder_fault == :host_down
+  is_misplaced = check.feeder_fault is some(:misplaced | :swapped_and_misplaced)
   FeederHost.identities[check.slot] = Identity {
-    feeder: feeder_of(if check.feeder_fault == :swapped { check.other_slot() } else { check.slot }),
-    slot: if check.feeder_fault == :misplaced { check.other_slot() } else { check.slot },
+    feeder: feeder_of(if check.is_swapped() { check.other_slot() } else { check.slot }),
+    slot: if is_misplaced { check.other_slot() } else { check.slot },
   }
 
   if check.feeder_fault == :missing { FeederHost.pull_out(check.slot) }
@@ -105,13 +108,14 @@ fn Model.read_scan(edit self, check: Check) {
   if check.scan_fault == :not_a_label { fail Refusal.bad_label(:not_a_label) }
 }
 
-fn match_setup(check: Check) {
+fn Model.match_setup(edit self, check: Check) {
   if check.slot == 3 { fail Refusal.unknown_slot }
+  if check.is_swapped() { @slots[check.other_slot()] = ModelSlot {} }
   if check.feeder_fault is some(fault) {
     fail match fault {
       :missing => Refusal.no_feeder
       :host_down => :host_failed("the host is down")
-      :misplaced => :mismatch(:wrong_slot(check.other_slot()))
+      :misplaced | :swapped_and_misplaced => :mismatch(:wrong_slot(check.other_slot()))
       :swapped => :mismatch(:wrong_feeder(feeder_of(check.slot), feeder_of(check.other_slot())))
     }
   }
@@ -136,7 +140,7 @@ fn Model.look_on_other_tapes(self, check: Check) {
 fn Model.load(edit self, check: Check) {
   @slots[check.slot] = ModelSlot {}
   @read_scan(check)
-  match_setup(check)
+  @match_setup(check)
   @look_on_other_tapes(check)
   @slots[check.slot] = ModelSlot { is_running: true, tape: [check.reel()] }
 }
@@ -145,17 +149,14 @@ fn Model.splice(edit self, check: Check) {
   @slots[check.slot].is_running = false
   @read_scan(check)
 
-  edit slot = @slots[check.slot]
-  if slot.tape.is_empty() { fail Refusal.not_loaded }
-  if check.feeder_fault is some(:missing | :swapped | :misplaced) { slot.tape.clear() }
-  match_setup(check)
+  tape = @slots[check.slot].tape
+  if tape.is_empty() { fail Refusal.not_loaded }
+  if check.feeder_fault is not (none | some(:host_down)) { @slots[check.slot].tape.clear() }
+  @match_setup(check)
   if check.is_empty { fail Refusal.empty_reel }
-  if slot.tape.any(reel => reel.id == check.reel().id) { fail Refusal.already_on_tape }
+  if tape.any(reel => reel.id == check.reel().id) { fail Refusal.already_on_tape }
   @look_on_other_tapes(check)
-  @slots[check.slot] = ModelSlot {
-    is_running: true,
-    tape: @slots[check.slot].tape + [check.reel()],
-  }
+  @slots[check.slot] = ModelSlot { is_running: true, tape: tape + [check.reel()] }
 }
 
 fn refusal_of(check: fn() fails Refusal) -> Refusal? {

@@ -1,6 +1,6 @@
 // Runs jobs on a real DropFolder, over a fake disk.
 
-import feeders { FakeFeederHost, FeederHost, Job, ReelId, Scanner, Setup }
+import feeders { FakeFeederHost, FeederHost, FeederId, Job, ReelId, Scanner, Setup }
 import file_details
 import grants
 import io
@@ -14,8 +14,8 @@ with FeederHost = FakeFeederHost {}, Fs, Disk, FileInfo, FileControl = FakeDisk.
 
 // Both slots take the same part, so a scan that's left over from one would release the other.
 fn twin_job() -> Job {
-  for slot in 1..=2 { FeederHost.plug_in(slot, "F") }
-  Job.new(Setup.parse("slot,feeder,part,alternates\n1,F,R10K,\n2,F,R10K,\n"))
+  for slot in 1..=2 { FeederHost.plug_in(slot, FeederId("F-{slot}")) }
+  Job.new(Setup.parse("slot,feeder,part,alternates\n1,F-1,R10K,\n2,F-2,R10K,\n"))
 }
 
 fn open_folder() -> DropFolder {
