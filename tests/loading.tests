@@ -49,6 +49,18 @@ test "the right reel is refused without the right feeder in the right slot" {
   expect job.load(1) fails :mismatch(:wrong_slot(2))
 }
 
+test "an empty reel can't be loaded, but one with a single part can" {
+  var job = new_job()
+  FeederHost.plug_in(1, "F-1")
+  Scanner.scan_label("R10K;B1;0;05")
+  expect job.load(1) fails :empty_reel
+  expect job.is_blocked(1) and job.tape(1) == []
+
+  Scanner.scan_label("R10K;B1;1;15")
+  job.load(1)
+  expect not job.is_blocked(1)
+}
+
 test "a label with a wrong check digit is refused" {
   var job = new_job()
   FeederHost.plug_in(1, "F-1")
