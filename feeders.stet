@@ -69,6 +69,10 @@ pub unique type Job {
     @setup.get(slot) is some(row)
       and every reel in tape { reel.part == row.part or row.alternates.has(reel.part) }
   }
+  // Nor is an empty reel.
+  claim every _, tape in @tapes {
+    every reel in tape { reel.quantity > 0 }
+  }
   // No reel is in two slots: no two tapes share an id, and a slot runs from the end of its tape.
   claim every slot, tape in @tapes {
     every other, other_tape in @tapes {
