@@ -5,12 +5,11 @@
 - **Can the scanner reuse a file's name,** as when its counter restarts? Such a scan is ignored, even if it's of a wrong reel and an earlier scan is waiting. The alternative is to refuse the check when a used file has changed, which a half-written file would set off too.
 - **What do the line's labels, protocol and setup sheets look like?** The spec gives none of them, so they were invented here. README.md describes each.
 - **Is one check digit a must?** A single decimal digit can't catch every misread letter, so a label ends in a pair, as an IBAN has. It's refused if either is wrong. A character that's lost or added slips through about 1 time in 97, and an X at the very start always does. Another starting value would mend that, but would change every label.
-- **May an empty reel be loaded?** The spec asks for a positive quantity only of a splice, so `load` accepts a label that says 0, even one that a splice has just refused.
 
 ## Rules that must always hold
 1. A slot is never released unless the feeder, the slot it sits in and the reel's part all match the setup sheet for that slot.
 2. A part is acceptable exactly when it's the slot's part or one of that slot's alternates.
-3. A splice is never accepted unless the new reel holds an acceptable part, and more than none of it.
+3. A load or a splice is never accepted unless the new reel holds an acceptable part, and more than none of it.
 4. A label with a wrong check digit is never believed.
 5. Every slot starts blocked, and a check that fails for any reason leaves its slot blocked and the others as they were. Rule 10 is the only exception.
 6. Nothing but the package can make a release.

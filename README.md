@@ -29,8 +29,8 @@ fn main() {
 
 | Call | What it does |
 |-|-|
-| `job.load(slot)` | Checks the slot's feeder and the reel that was just scanned. If it fails, with a `Refusal`, the slot is blocked and has to be loaded again. |
-| `job.splice(slot)` | Does the same for the next reel on a loaded tape, which also has to be a new reel that isn't empty. If it fails, the slot is blocked, and the operator can try another reel. But if the feeder was found missing or changed, it takes a `load`. |
+| `job.load(slot)` | Checks the slot's feeder and the reel that was just scanned, which can't be empty. If it fails, with a `Refusal`, the slot is blocked and has to be loaded again. |
+| `job.splice(slot)` | Does the same for the next reel on a loaded tape, which also has to be a new reel. If it fails, the slot is blocked, and the operator can try another reel. But if the feeder was found missing or changed, it takes a `load`. |
 | `job.unload(slot)` | Blocks the slot. Call it when a feeder is pulled, since nothing is watched between checks. |
 | `job.release(slot)` | Lends the slot's `Release`, if it has one. Have your code that lets a slot run take one: you can't make it, copy it, or keep it once the job changes. |
 | `job.is_blocked(slot)`, `job.blocked_slots()`, `job.is_ready()` | Say what's still blocked. |
@@ -82,8 +82,8 @@ In another terminal, scan a reel with `echo 'R10K;A1;5000;84' > tmp/scans/1.labe
 Checks:
 - A slot is released only if the feeder that just answered is the setup's, says that it's in that slot, and the label that was just scanned spells an acceptable part.
 - Each scan behind a release was dated within 60 seconds of the station's clock, read after the feeder had answered.
-- A part is acceptable exactly when it's the slot's part or one of its alternates. No other part is ever accepted onto a tape.
-- A splice is accepted only on a loaded slot, and only for a reel that has a positive quantity and isn't on that tape already. A refused splice forgets the tape exactly when the host said that the right feeder isn't in the slot.
+- A part is acceptable exactly when it's the slot's part or one of its alternates. No other part is ever accepted onto a tape, and nor is an empty reel.
+- A splice is accepted only on a loaded slot, and only for a reel that isn't on that tape already. A refused splice forgets the tape exactly when the host said that the right feeder isn't in the slot.
 - No reel id is ever on two tapes of a job, and a released slot's reel is the last on its tape.
 - A load or a splice that meets those rules goes through, as long as the scanner and the host answer, the waiting scans are all the same label and stay within their minute, and the check before it could read its scans.
 - Each check asks for the scans exactly once. If it doesn't get them, the job's next check is refused.

@@ -155,11 +155,7 @@ pub fn Job.load(edit self, slot: Slot) fails Refusal uses Clock, FeederHost, Sca
 
   @unload(slot)
   scans = use_up_scans(edit @has_missed_scans)
-  reel = scanned_reel(scans)
-  release = @verify(slot, reel, scans)
-  if @slot_holding(reel.id) is some(other) { fail :on_another_tape(other) }
-  @releases[slot] = release
-  @tapes[slot] = [reel]
+  @add_to_tape(slot, scanned_reel(scans), scans)
 }
 
 // Checks the reel that was just scanned as the next on a loaded slot's tape. If it fails, the slot
@@ -195,18 +191,7 @@ pub fn Job.splice(edit self, slot: Slot) fails Refusal uses Clock, FeederHost, S
   scans = use_up_scans(edit @has_missed_scans)
   reel = scanned_reel(scans)
   if @tape(slot).is_empty() { fail :not_loaded }
-  release = @verify(slot, reel, scans) catch refusal {
-    if refusal.shows_feeder_moved() { @unload(slot) }
-    fail refusal
-  }
-
-  if reel.quantity == 0 { fail :empty_reel }
-
-  // This is the running reel's label, scanned by mistake, and it says nothing of the new reel.
-  if @tape(slot).any(earlier => earlier.id == reel.id) { fail :already_on_tape }
-  if @slot_holding(reel.id) is some(other) { fail :on_another_tape(other) }
-  @tapes.get_or_insert(slot, []).push(reel)
-  @releases[slot] = release
+  @add_to_tape(slot, reel, scans)
 }
 
 // Blocks the slot until it's loaded again.
@@ -216,6 +201,25 @@ pub fn Job.unload(edit self, slot: Slot) {
 
   _ = @releases.swap_remove(slot)
   _ = @tapes.swap_remove(slot)
+}
+
+// Finishes a load or a splice, and releases the slot if the feeder and the reel pass.
+fn Job.add_to_tape(edit self, slot: Slot, reel: Reel, scans: [Scan]) fails Refusal {
+  release = @verify(slot, reel, scans) catch refusal {
+    if refusal.shows_feeder_moved() { @unload(slot) }
+    fail refusal
+  }
+
+  if reel.quantity == 0 { fail :empty_reel }
+
+  // This is a running reel's label, scanned late or by mistake, and it says nothing of the new
+  // reel.
+  if @slot_holding(reel.id) is some(holder) {
+    fail if holder == slot { :already_on_tape } else { :on_another_tape(holder) }
+  }
+
+  @tapes.get_or_insert(slot, []).push(reel)
+  @releases[slot] = release
 }
 
 // Returns the slot whose tape has this reel, whether or not it's blocked.
@@ -331,14 +335,15 @@ spec fn was_clock_read_last() -> Bool {
   after FeederHost.identify returned _ { Clock.now called }
 }
 
-// This reel's scan counts for the check, its part is one that the sheet gives the slot, and it's in
-// no other slot.
+// This reel's scan counts for the check, its part is one that the sheet gives the slot, it isn't
+// empty, and it's in no other slot.
 spec fn Job.was_offered(self, reel: Reel, slot: Slot) -> Bool {
   was_scanned(reel)
     and were_scans_fresh()
     and not @has_missed_scans
     and @setup.get(slot) is some(row)
     and (reel.part == row.part or row.alternates.has(reel.part))
+    and reel.quantity > 0
     and every other: Slot { other == slot or not has_id(@tape(other), reel.id) }
 }
 

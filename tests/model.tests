@@ -141,6 +141,7 @@ fn Model.load(edit self, check: Check) {
   @slots[check.slot] = ModelSlot {}
   @read_scan(check)
   @match_setup(check)
+  if check.is_empty { fail Refusal.empty_reel }
   @look_on_other_tapes(check)
   @slots[check.slot] = ModelSlot { is_running: true, tape: [check.reel()] }
 }
