@@ -205,6 +205,8 @@ pub fn Job.unload(edit self, slot: Slot) {
 
 // Finishes a load or a splice, and releases the slot if the feeder and the reel pass.
 fn Job.add_to_tape(edit self, slot: Slot, reel: Reel, scans: [Scan]) fails Refusal {
+  claim if (old self).is_blocked(slot) { @is_blocked(slot) == fails }
+
   release = @verify(slot, reel, scans) catch refusal {
     if refusal.shows_feeder_moved() { @unload(slot) }
     fail refusal
