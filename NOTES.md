@@ -1,10 +1,7 @@
 # Notes
 
 ## Open questions about the spec
-- **Should a new job throw away the waiting scans?** It doesn't, so a station that keeps its `DropFolder` can pass the new job's first check with the old job's scan, even one whose check was canceled. README.md says to open the folder again. If `Job.new` did the clearing, it would need the scanner, and a job that's prepared early would take the running job's scans.
-- **Can the scanner reuse a file's name,** as when its counter restarts? Such a scan is ignored, even if it's of a wrong reel and an earlier scan is waiting. The alternative is to refuse the check when a used file has changed, which a half-written file would set off too.
-- **What do the line's labels, protocol and setup sheets look like?** The spec gives none of them, so they were invented here. README.md describes each.
-- **Is one check digit a must?** A single decimal digit can't catch every misread letter, so a label ends in a pair, as an IBAN has. It's refused if either is wrong. A character that's lost or added slips through about 1 time in 97, and an X at the very start always does. Another starting value would mend that, but would change every label.
+- **Should every check ask the feeder?** One that's refused for its scan, as not loaded, or for a slot that the job doesn't use never asks. So a feeder that was moved to that slot leaves its own released, until some check does hear from it. Asking anyway would notice sooner, but each such refusal could then take 5 seconds.
 
 ## Rules that must always hold
 1. A slot is never released unless the feeder, the slot it sits in and the reel's part all match the setup sheet for that slot.

@@ -74,7 +74,7 @@ In another terminal, scan a reel with `echo 'R10K;A1;5000;84' > tmp/scans/1.labe
 ## Formats
 - **Names** of parts, feeders and reels are printable ASCII, with no semicolon and no space at either end. They're compared exactly, so case matters. A slot is a whole number from 0.
 - **A setup sheet** is CSV with the columns `slot`, `feeder`, `part` and `alternates`, the last separated by semicolons. Other columns are ignored. A sheet with no slots, or with a slot, a feeder or one of those columns twice, is refused.
-- **A label** is `PART;REEL;QUANTITY;` and two check digits. To work those out, start with 1, and for each byte before them multiply by 10, add the byte, and keep the remainder by 97. `reel.label()` prints one.
+- **A label** is `PART;REEL;QUANTITY;` and two check digits. To work those out, start with 1, and for each byte before them multiply by 10, add the byte, and keep the remainder by 97. `reel.label()` prints one. A character that's lost or added slips through about 1 time in 97, and a leading X always does, so `XR10K` can be read as `R10K`.
 - **The drop folder** gets a file of at most 8 KB for each scan, under a name that ends in `.label` and is never reused. Each check uses up all the new files, and those that were there when the folder was opened don't count. The package removes none. You may remove or rename a used one, since it's also known by its inode, size and time of writing, but a copy counts as a new scan.
 - **The protocol** is one question and one reply for each TCP connection. Each is a line of at most 1,024 bytes, with check digits as on a label. `WHO;7;21` asks about slot 7. The reply is the feeder's id and the slot that it says it's in, as in `FEEDER;F-100;7;54`, or `EMPTY;55`.
 
@@ -102,7 +102,7 @@ No index, sum or conversion in the package's own code can panic.
 The proofs stop at the ports. They take the word of whatever provides `FeederHost` and `Scanner`, which the station chooses, and of the disk and the network behind those. They also rely on the claims of Stet's own libraries, such as how csv cuts a sheet into cells.
 
 ## What's only tested
-- Which reason a refusal gives. It's compared with a model.
+- Which reason a refusal gives, and which slot it names. It's compared with a model.
 - That a good sheet is accepted, and which bad ones are refused. The reader is compared with a plain one.
 - That `TcpHost` gets a good reply through, says that a slot is empty only when the host does, and gives up on a bad one.
 - That `DropFolder` finds every new scan, knows a used one that's renamed, and notices when another folder has stood in for its own, even during a check. So the rule that a scan counts for one check only is partly proved and partly tested. Both providers run under simulated faults, and against a real socket and folder.
