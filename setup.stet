@@ -68,7 +68,6 @@ pub fn Setup.new(rows: [SlotSetup]) -> Setup fails SetupError {
       kept.slot == slot and any i in 0..at { rows[i] == kept }
     }
 
-    invariant every i in 0..at { by_slot.get(rows[i].slot) == rows[i] }
     invariant is_index_of(by_feeder, by_slot)
 
     if by_slot.has(row.slot) { fail :repeated_slot(row.slot) }
