@@ -3,6 +3,8 @@
 
 pub module
 
+part roll_calls
+
 must only panic explicitly
 
 import io
@@ -29,6 +31,7 @@ pub type Release = releases.Release
 pub type Identity = releases.Identity
 pub type Mismatch = releases.Mismatch
 pub type Refusal = refusals.Refusal
+pub type BlockReason = refusals.BlockReason
 
 // The machine's feeder host, which passes a question on to the feeder in a slot.
 pub port FeederHost {
@@ -54,6 +57,9 @@ pub unique type Job {
   // The reels on each loaded feeder's tape, oldest first. A refused splice leaves these in place,
   // so that the operator can try again with another reel.
   tapes: Map<Slot, List<Reel>>,
+  // The slots whose last load or splice was accepted, and whose tapes have been kept since. One
+  // that has no release is waiting for a roll call to hear its feeder.
+  accepted: Set<Slot>,
   // The last check couldn't take its scans, so they may still be waiting.
   has_missed_scans: Bool = false,
 }
@@ -83,8 +89,8 @@ pub unique type Job {
     @tapes.get(slot) is some(tape) and tape.last() == release.reel()
   }
   // Even a method that's added later can't release a slot without a fresh scan and the feeder's
-  // word.
-  claim every pub method {
+  // word. Only a roll call needs no scan.
+  claim every pub method except [roll_call] {
     every slot: Slot {
       if @release(slot) is some(release) {
         identical(@release(slot), (old self).release(slot)) or was_just_seen(release)
@@ -103,7 +109,7 @@ pub fn Job.new(take setup: Setup) -> Job {
   claim every slot: Slot { result.is_blocked(slot) and result.tape(slot).is_empty() }
   claim not result.has_missed_scans
 
-  Job { setup, releases: Map(), tapes: Map() }
+  Job { setup, releases: Map(), tapes: Map(), accepted: Set() }
 }
 
 // Lends the slot's release, or returns none if the slot is blocked.
@@ -188,6 +194,7 @@ pub fn Job.splice(edit self, slot: Slot) fails Refusal uses Clock, FeederHost, S
   }
 
   _ = @releases.swap_remove(slot)
+  @accepted.swap_remove(slot)
   scans = use_up_scans(edit @has_missed_scans)
   reel = scanned_reel(scans)
   if @tape(slot).is_empty() { fail :not_loaded }
@@ -201,6 +208,7 @@ pub fn Job.unload(edit self, slot: Slot) {
 
   _ = @releases.swap_remove(slot)
   _ = @tapes.swap_remove(slot)
+  @accepted.swap_remove(slot)
 }
 
 // Finishes a load or a splice, and releases the slot if the feeder and the reel pass.
@@ -221,6 +229,7 @@ fn Job.add_to_tape(edit self, slot: Slot, reel: Reel, scans: [Scan]) fails Refus
   }
 
   @tapes.get_or_insert(slot, []).push(reel)
+  @accepted.add(slot)
   @releases[slot] = release
 }
 
@@ -275,11 +284,7 @@ fn refuse_if_too_old(scans: [Scan]) fails Refusal {
 // Asks who is in the slot, and unloads any other slot whose feeder that turns out to be.
 fn Job.identify(edit self, slot: Slot) -> Identity fails Refusal {
   reply = FeederHost.identify(slot)
-
-  // A reply that's too late to pass this check still shows where its feeder is.
-  if reply is :found(identity) | :cut_short(:found(identity)) {
-    if @setup.slot_of(identity.feeder) is some(home) and home != slot { @unload(home) }
-  }
+  if @other_slot_named_by(reply, slot) is some(home) { @unload(home) }
 
   match reply {
     :found(identity) => identity
@@ -289,6 +294,16 @@ fn Job.identify(edit self, slot: Slot) -> Identity fails Refusal {
     :timed_out | :cut_short(_) => fail :host_failed("the host didn't reply in time")
     :canceled => fail :canceled
   }
+}
+
+// Returns the slot whose feeder the reply names, unless that's the one that was asked about.
+fn Job.other_slot_named_by(self, reply: FeederHost.identify, asked: Slot) -> Slot? {
+  // A reply that's too late to release a slot still shows where its feeder is.
+  if reply is :found(identity) | :cut_short(:found(identity)) {
+    if @setup.slot_of(identity.feeder) is some(home) and home != asked { return home }
+  }
+
+  none
 }
 
 fn Job.verify(edit self, slot: Slot, reel: Reel, scans: [Scan]) -> Release fails Refusal {

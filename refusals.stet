@@ -45,3 +45,23 @@ pub Refusal is Shown {
 internal fn Refusal.shows_feeder_moved(self) -> Bool {
   self is :no_feeder | :mismatch(:wrong_slot(_) | :wrong_feeder(_, _))
 }
+
+// Why a slot is blocked after a roll call. The first three mean that its tape was forgotten.
+pub type BlockReason =
+  | no_feeder
+  | mismatch(Mismatch)
+  | answered_for(Slot)
+  | unanswered
+  | needs_splice_or_load
+
+pub BlockReason is Shown {
+  fn text(self) -> Text {
+    match self {
+      :no_feeder => "{Refusal.no_feeder}"
+      :mismatch(mismatch) => "{Refusal.mismatch(mismatch)}"
+      :answered_for(slot) => "its feeder answered for slot {slot}"
+      :unanswered => "the slot was unanswered, so call the roll again"
+      :needs_splice_or_load => "the slot still needs a splice or a load"
+    }
+  }
+}

@@ -83,6 +83,12 @@ pub fn Setup.new(rows: [SlotSetup]) -> Setup fails SetupError {
 // Returns none for a slot that the job doesn't use.
 pub fn Setup.get(self, slot: Slot) -> read SlotSetup? { @rows.get(slot) }
 
+internal fn Setup.row_of(self, slot: Slot) -> read SlotSetup {
+  proved require @get(slot) is not none
+
+  @rows[slot]
+}
+
 // Returns none for a feeder that the job doesn't use.
 internal fn Setup.slot_of(self, feeder: FeederId) -> Slot? {
   claim every slot: Slot {
