@@ -3,7 +3,7 @@
 
 pub module
 
-part roll_calls
+part changeovers, roll_calls
 
 must only panic explicitly
 
@@ -89,8 +89,8 @@ pub unique type Job {
     @tapes.get(slot) is some(tape) and tape.last() == release.reel()
   }
   // Even a method that's added later can't release a slot without a fresh scan and the feeder's
-  // word. Only a roll call needs no scan.
-  claim every pub method except [roll_call] {
+  // word. Only a roll call, which a changeover ends with, needs no scan.
+  claim every pub method except [roll_call, change_over] {
     every slot: Slot {
       if @release(slot) is some(release) {
         identical(@release(slot), (old self).release(slot)) or was_just_seen(release)
