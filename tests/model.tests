@@ -1,23 +1,59 @@
 // Runs generated shifts on a job and on a model that's written from the rules alone.
 
 import feeders {
-  FeederHost, FeederId, Identity, Job, PartNumber, Reel, ReelId, Refusal, Scanner, Setup,
+  BlockReason, BlockedSlot, FeederHost, FeederId, Identity, Job, PartNumber, Preview, Reel, ReelId,
+  Refusal, Scanner, Setup, Slot, SlotSetup,
 }
+import ./bench { watch }
 
 with feeders
 
-// The slots share two parts, each of which is one slot's own and the other's alternate.
-const sheet = "slot,feeder,part,alternates\n1,F-1,R10K,R10K-B;R10K-C\n2,F-2,R10K-B,R10K;C100N\n"
+type Sheet = two_slots | five_slots | reordered | moved
+type AnySlot = Int where 1 <= it <= 5
 
-// The job uses slots 1 and 2, and not 3.
-type AnySlot = Int where 1 <= it <= 3
+// The sheet with two slots uses 1 and 2, and not 3.
+type LowSlot = Int where 1 <= it <= 3
 
-table Part       | number: Str | fits_1: Bool | fits_2: Bool {
-  resistor       | "R10K"      | true         | true
-  other_resistor | "R10K-B"    | true         | true
-  third_resistor | "R10K-C"    | true         | false
-  capacitor      | "C100N"     | false        | true
-  lower_case     | "r10k"      | false        | false
+fn row_of(
+  slot: Slot,
+  feeder: FeederId,
+  part: PartNumber,
+  alternates: [PartNumber] = [],
+) -> SlotSetup {
+  SlotSetup { slot, feeder, part, alternates }
+}
+
+fn Sheet.rows(self) -> List<SlotSetup> {
+  // These share two parts, each of which is one slot's own and the other's alternate.
+  one = row_of(1, "F-1", "R10K", ["R10K-B", "R10K-C"])
+  two = row_of(2, "F-2", "R10K-B", ["R10K", "C100N"])
+  three = row_of(3, "F-3", "R10K")
+  four = row_of(4, "F-4", "R10K")
+  five = row_of(5, "F-5", "R10K")
+  match self {
+    :two_slots => [one, two]
+    :five_slots => [one, two, three, four, five]
+    :reordered => [five, three, row_of(2, "F-2", "C100N", ["R10K"]), four, row_of(1, "F-1", "R10K")]
+    :moved => [one, row_of(2, "F-3", "R10K"), row_of(3, "F-2", "R10K", ["C100N"]), five]
+  }
+}
+
+fn Sheet.row(self, slot: Slot) -> SlotSetup? { @rows().first_where(row => row.slot == slot) }
+
+fn Sheet.feeder_of(self, slot: Slot) -> FeederId {
+  @row(slot)?.feeder else FeederId("SPARE-{slot}")
+}
+
+fn fits(row: SlotSetup, reel: Reel) -> Bool {
+  reel.part == row.part or row.alternates.has(reel.part)
+}
+
+table Part       | number: Str {
+  resistor       | "R10K"
+  other_resistor | "R10K-B"
+  third_resistor | "R10K-C"
+  capacitor      | "C100N"
+  lower_case     | "r10k"
 }
 
 // What can be wrong during a check. Each of the three may go wrong by itself, or with the others.
@@ -43,7 +79,28 @@ data Check {
 }
 
 type ReelNumber = Int where 1 <= it <= 6
-type Step = load(Check) | splice(Check) | unload(AnySlot)
+
+// What the host says in a roll call. A slot that's given none of these hears from its own feeder.
+type Reply =
+  | empty
+  | stranger
+  | misplaced
+  | feeder_of(AnySlot)
+  | late_feeder_of(AnySlot)
+  | unreachable
+  | garbled
+  | malformed
+  | timed_out
+  | canceled
+
+type Replies = List<(AnySlot, Reply)>
+
+type Step =
+  | load(Check)
+  | splice(Check)
+  | unload(AnySlot)
+  | roll_call(Replies)
+  | change_over(Sheet, Replies)
 
 fn Check.reel(self) -> Reel {
   Reel {
@@ -57,13 +114,11 @@ fn Check.other_slot(self) -> Int { @slot % 3 + 1 }
 
 fn Check.is_swapped(self) -> Bool { @feeder_fault is some(:swapped | :swapped_and_misplaced) }
 
-fn feeder_of(slot: Int) -> FeederId { FeederId("F-{slot}") }
-
-fn stage(check: Check) {
+fn stage(check: Check, sheet: Sheet) {
   FeederHost.is_down = check.feeder_fault == :host_down
   is_misplaced = check.feeder_fault is some(:misplaced | :swapped_and_misplaced)
   FeederHost.identities[check.slot] = Identity {
-    feeder: feeder_of(if check.is_swapped() { check.other_slot() } else { check.slot }),
+    feeder: sheet.feeder_of(if check.is_swapped() { check.other_slot() } else { check.slot }),
     slot: if is_misplaced { check.other_slot() } else { check.slot },
   }
 
@@ -89,8 +144,25 @@ fn stage(check: Check) {
   }
 }
 
-data ModelSlot { is_running: Bool = false, tape: List<Reel> = [] }
-data Model { slots: List<ModelSlot>, was_scanner_down: Bool = false }
+fn reply_about(slot: Slot, replies: Replies, sheet: Sheet) -> FeederHost.identify {
+  own = Identity { feeder: sheet.feeder_of(slot), slot }
+  (_, reply) = replies.first_where(pair => pair.0 == slot) else return :found(own)
+  match reply {
+    :empty => :empty
+    :stranger => :found(Identity { ..own, feeder: "STRANGER" })
+    :misplaced => :found(Identity { ..own, slot: slot % 5 + 1 })
+    :feeder_of(other) => :found(Identity { ..own, feeder: sheet.feeder_of(other) })
+    :late_feeder_of(other) => :cut_short(:found(Identity { ..own, feeder: sheet.feeder_of(other) }))
+    :unreachable => :unreachable("down")
+    :garbled => :garbled
+    :malformed => :malformed
+    :timed_out => :timed_out
+    :canceled => :canceled
+  }
+}
+
+data ModelSlot { is_running: Bool = false, is_waiting: Bool = false, tape: List<Reel> = [] }
+data Model { sheet: Sheet, slots: List<ModelSlot>, was_scanner_down: Bool = false }
 
 fn Model.read_scan(edit self, check: Check) {
   follows_failure = replace(edit @was_scanner_down, check.scan_fault == :scanner_down)
@@ -109,23 +181,19 @@ fn Model.read_scan(edit self, check: Check) {
 }
 
 fn Model.match_setup(edit self, check: Check) {
-  if check.slot == 3 { fail Refusal.unknown_slot }
+  row = @sheet.row(check.slot) else fail Refusal.unknown_slot
   if check.is_swapped() { @slots[check.other_slot()] = ModelSlot {} }
   if check.feeder_fault is some(fault) {
     fail match fault {
       :missing => Refusal.no_feeder
       :host_down => :host_failed("the host is down")
       :misplaced | :swapped_and_misplaced => :mismatch(:wrong_slot(check.other_slot()))
-      :swapped => :mismatch(:wrong_feeder(feeder_of(check.slot), feeder_of(check.other_slot())))
+      :swapped => :mismatch(:wrong_feeder(row.feeder, @sheet.feeder_of(check.other_slot())))
     }
   }
 
-  if check.slot == 1 and not check.part.fits_1 {
-    fail Refusal.mismatch(:wrong_part("R10K", check.reel().part))
-  }
-
-  if check.slot == 2 and not check.part.fits_2 {
-    fail Refusal.mismatch(:wrong_part("R10K-B", check.reel().part))
+  if not fits(row, check.reel()) {
+    fail Refusal.mismatch(:wrong_part(row.part, check.reel().part))
   }
 }
 
@@ -147,7 +215,7 @@ fn Model.load(edit self, check: Check) {
 }
 
 fn Model.splice(edit self, check: Check) {
-  @slots[check.slot].is_running = false
+  @slots[check.slot] = ModelSlot { tape: @slots[check.slot].tape }
   @read_scan(check)
 
   tape = @slots[check.slot].tape
@@ -160,41 +228,144 @@ fn Model.splice(edit self, check: Check) {
   @slots[check.slot] = ModelSlot { is_running: true, tape: tape + [check.reel()] }
 }
 
+// Returns the report, and the slots that were asked about.
+fn Model.roll_call(edit self, replies: Replies) -> (List<BlockedSlot>, List<Slot>) {
+  rows = @sheet.rows().filter(row => not @slots[row.slot].tape.is_empty())
+  var causes = List<BlockedSlot>(), unanswered = List<Slot>(), asked = List<Slot>()
+  var is_canceled = false
+  for row in rows {
+    slot = row.slot
+    if @slots[slot].tape.is_empty() { continue }
+
+    is_asking = not is_canceled and asked.last_items(3).count(each => unanswered.has(each)) < 3
+    if is_asking { asked.push(slot) }
+    reply: FeederHost.identify = if is_asking {
+      reply_about(slot, replies, @sheet)
+    } else {
+      :canceled
+    }
+
+    is_canceled = reply is :canceled
+
+    if reply is :found(identity) | :cut_short(:found(identity)) {
+      for other in rows.filter(other => other.slot != slot and other.feeder == identity.feeder) {
+        causes.push(BlockedSlot { slot: other.slot, reason: :answered_for(slot) })
+      }
+    }
+
+    state = @slots[slot]
+    was_good = state.is_running or state.is_waiting
+    match reply {
+      :empty => causes.push(BlockedSlot { slot, reason: :no_feeder })
+      :found(identity) if identity.slot != slot =>
+        causes.push(BlockedSlot { slot, reason: :mismatch(:wrong_slot(identity.slot)) })
+      :found(identity) if identity.feeder != row.feeder => causes.push(BlockedSlot {
+        slot,
+        reason: :mismatch(:wrong_feeder(row.feeder, identity.feeder)),
+      })
+      :found(_) => @slots[slot] = ModelSlot { is_running: was_good, tape: state.tape }
+      else => {
+        unanswered.push(slot)
+        @slots[slot] = ModelSlot { is_waiting: was_good, tape: state.tape }
+      }
+    }
+
+    for cause in causes { @slots[cause.slot] = ModelSlot {} }
+  }
+
+  report = rows.filter(row => not @slots[row.slot].is_running).map(row => {
+    reason: BlockReason = if unanswered.has(row.slot) { :unanswered } else { :needs_splice_or_load }
+    causes.first_where(cause => cause.slot == row.slot) else BlockedSlot { slot: row.slot, reason }
+  })
+
+  (report, asked)
+}
+
+fn Model.preview(self, next: Sheet) -> Preview {
+  var preview = Preview { keep: [], load: [], clear: [] }
+  for row in next.rows() {
+    state = @slots[row.slot]
+    is_kept = (state.is_running or state.is_waiting)
+      and @sheet.feeder_of(row.slot) == row.feeder
+      and state.tape.all(reel => fits(row, reel))
+
+    if is_kept { preview.keep.push(row.slot) } else { preview.load.push(row.slot) }
+  }
+
+  for row in @sheet.rows() {
+    if not @slots[row.slot].tape.is_empty() and next.row(row.slot) is none {
+      preview.clear.push(row.slot)
+    }
+  }
+
+  preview
+}
+
+fn Model.change_sheet(edit self, next: Sheet) {
+  kept = @preview(next).keep
+  for slot in 1..=5 {
+    if not kept.has(slot) { @slots[slot] = ModelSlot {} }
+  }
+
+  @sheet = next
+}
+
+// Calls the model's roll, and expects `act` to ask the same questions and give the same report.
+fn expect_roll_call(edit model: Model, replies: Replies, act: fn() -> List<BlockedSlot>) {
+  (report, asked) = model.roll_call(replies)
+  for slot in asked {
+    FeederHost.identify.answer_next(reply_about(slot, replies, model.sheet))
+  }
+
+  expect watch(act) == (report, asked)
+}
+
 fn refusal_of(check: fn() fails Refusal) -> Refusal? {
   check() catch refusal { return refusal }
   none
 }
 
-fn run_shift(steps: [Step]) {
-  var job = Job.new(Setup.parse(sheet)), model = Model { slots: List.filled(4, ModelSlot {}) }
+fn run_shift(steps: [Step], sheet: Sheet = :two_slots) {
+  // The last shift may have ended with a scan that couldn't be read.
+  Scanner.waiting.clear()
+  var job = Job.new(Setup.new(sheet.rows()))
+  var model = Model { sheet, slots: List.filled(6, ModelSlot {}) }
   for step in steps {
     match step {
       :load(check) => {
-        stage(check)
+        stage(check, model.sheet)
         expect refusal_of(() => job.load(check.slot)) == refusal_of(() => model.load(check))
       }
       :splice(check) => {
-        stage(check)
+        stage(check, model.sheet)
         expect refusal_of(() => job.splice(check.slot)) == refusal_of(() => model.splice(check))
       }
       :unload(slot) => {
         model.slots[slot] = ModelSlot {}
         job.unload(slot)
       }
+      :roll_call(replies) => expect_roll_call(edit model, replies, () => job.roll_call())
+      :change_over(next, replies) => {
+        setup = Setup.new(next.rows())
+        expect job.preview(setup) == model.preview(next)
+        model.change_sheet(next)
+        expect_roll_call(edit model, replies, () => job.change_over(setup))
+      }
     }
 
-    for slot in 1..=3 {
+    for slot in 1..=5 {
       expected = model.slots[slot]
       expect job.is_blocked(slot) == not expected.is_running
       expect job.tape(slot) == expected.tape
       if job.release(slot) is some(release) {
-        expect release.slot() == slot and release.feeder() == feeder_of(slot)
+        expect release.slot() == slot and release.feeder() == model.sheet.feeder_of(slot)
         expect release.reel() == expected.tape.last()
       }
     }
 
-    blocked = [1, 2].filter(slot => not model.slots[slot].is_running)
-    expect job.blocked_slots().map(slot => Int(slot)) == blocked
+    blocked =
+      model.sheet.rows().map(row => row.slot).filter(slot => not model.slots[slot].is_running)
+    expect job.blocked_slots() == blocked
     expect job.is_ready() == blocked.is_empty()
   }
 }
@@ -213,7 +384,7 @@ fn after_loading(steps: [Step]) -> List<Step> {
 test "a job agrees with the model" (steps: List<Step>) { run_shift(after_loading(steps)) }
 
 test "it agrees over a shift in which only the reels are wrong" (
-  reels: List<(AnySlot, Part, ReelNumber)>,
+  reels: List<(LowSlot, Part, ReelNumber)>,
 ) {
   run_shift(after_loading(reels.map(((slot, part, reel_number)) => {
     Step.splice(Check { slot, part, reel_number })
@@ -241,6 +412,59 @@ test "every mix of faults in a load or a splice is followed as the model says" {
           run_with_sequels(:load(check))
           run_with_sequels(:splice(check))
         }
+      }
+    }
+  }
+}
+
+// Every slot is loaded first, and a roll call at the end shows which were left waiting.
+fn run_five_slots(steps: [Step]) {
+  var all = after_loading([])
+  for slot in 3..=5 {
+    all.push(:load(Check { slot, part: :resistor, reel_number: slot - 1 }))
+  }
+
+  all.extend(steps)
+  all.push(:roll_call([]))
+  run_shift(all, :five_slots)
+}
+
+test "it agrees over a shift on five slots" (steps: List<Step>) { run_five_slots(steps) }
+
+test "every mix of replies about four slots is followed as the model says" {
+  set_time_limit(120s)
+  replies: List<Reply> = [
+    :empty,
+    :misplaced,
+    :late_feeder_of(2),
+    :garbled,
+    :canceled,
+    :feeder_of(1),
+    :feeder_of(3),
+    :feeder_of(4),
+  ]
+  first = each(replies)
+  second = each(replies + [:feeder_of(2)])
+  refused = Check { slot: 3, part: :resistor, reel_number: 6, is_empty: true }
+  for third in replies {
+    for fourth in replies {
+      mix: Replies = [(1, first), (2, second), (3, third), (4, fourth)]
+      run_five_slots([:splice(refused), :roll_call(mix)])
+      run_five_slots([:change_over(:reordered, mix)])
+    }
+  }
+}
+
+test "whatever is done to a slot, running or waiting, any changeover goes as the model says" {
+  check = Check { slot: 1, part: :other_resistor, reel_number: 6 }
+  feeder_fault = each(FeederFault.all.map(fault => some(fault)) + [none])
+  replies = each<Replies>([], [(1, :garbled), (2, :timed_out)])
+  for scan_fault in ScanFault.all.map(fault => some(fault)) + [none] {
+    faulty = Check { ..check, feeder_fault, scan_fault }
+    for step in [Step.load(faulty), :splice(faulty), :unload(1)] {
+      run_five_slots([:roll_call(replies), step])
+      for next in Sheet.all {
+        run_five_slots([:roll_call(replies), step, :change_over(next, [])])
       }
     }
   }
