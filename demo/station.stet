@@ -2,7 +2,7 @@
 // with 0 if the job is ready when they end.
 
 import cli
-import feeders { FeederHost, Job, Scanner, Setup, Slot }
+import feeders { BlockedSlot, FeederHost, Job, Scanner, Setup, Slot }
 import grants
 import io
 import net
@@ -15,19 +15,50 @@ data Options {
   sheet: cli.File,  // the setup sheet, in CSV
   scans: cli.File,  // the scanner's drop folder
   port: net.Port,   // where the feeder host listens, on this machine
+  next: cli.File?,  // the setup sheet to preview and change over to
 }
 
-Options is cli.Cli { sheet as "SHEET", scans as "SCANS", port as "--port" }
+Options is cli.Cli {
+  sheet as "SHEET", scans as "SCANS", port as "--port", next as "--next"
+}
 
 type Action = load | splice | unload
+type Command = on_slot(Action, Slot) | roll_call | preview | changeover
 
-fn parse_command(line: Str) -> (Action, Slot)? {
-  [action, slot] = line.words().list() else return none
-  (try Action.from_name(action), try slot.bytes.parse_digits(10))
+const usage =
+  "type load, splice or unload, and then a slot, or else roll call, preview or changeover"
+
+const no_next_sheet = "there's no next sheet, so start the station with --next"
+
+fn parse_command(line: Str) -> Command? {
+  match line.words().list() {
+    ["roll", "call"] => :roll_call
+    ["preview"] => :preview
+    ["changeover"] => :changeover
+    [action, slot] => :on_slot(try Action.from_name(action), try slot.bytes.parse_digits(10))
+    else => none
+  }
 }
 
 // Returns what to tell the operator.
-fn perform(edit job: Job, action: Action, slot: Slot) -> Text {
+fn perform(edit job: Job, command: Command, next: Setup?) -> Text {
+  match command {
+    :on_slot(action, slot) => act_on_slot(edit job, action, slot)
+    :roll_call => describe(job.roll_call())
+    :changeover => describe(job.change_over(next else return no_next_sheet))
+    :preview => {
+      preview = job.preview(next else return no_next_sheet)
+      "keep {preview.keep}, load {preview.load}, clear {preview.clear}"
+    }
+  }
+}
+
+fn describe(report: [BlockedSlot]) -> Text {
+  if report.is_empty() { return "nothing to report" }
+  report.map(blocked => "slot {blocked.slot} blocked: {blocked.reason}").join("\n")
+}
+
+fn act_on_slot(edit job: Job, action: Action, slot: Slot) -> Text {
   {
     match action {
       :load => job.load(slot)
@@ -49,16 +80,15 @@ fn print_status(job: Job) {
 fn main() -> u8 {
   options = cli.read<Options>("station") catch e { return cli.report(e) }
   var job = Job.new(Setup.parse(io.read_text(options.sheet.path())))
+  next = options.next.map(sheet => Setup.parse(io.read_text(sheet.path())))
   peer = grants.local_peer("127.0.0.1", options.port) else panic("that's a loopback address")
   var scanner = DropFolder.open(grants.readable(options.scans.path()))
 
   print_status(job)
   with Tls = tls.Off {}, FeederHost = TcpHost.new(peer), Scanner = edit scanner {
     io.each_stdin_line(f: line => {
-      (action, slot) = parse_command(line.utf8_lossy())
-        else return Console.print("type load, splice or unload, and then a slot")
-
-      Console.print(perform(edit job, action, slot))
+      command = parse_command(line.utf8_lossy()) else return Console.print(usage)
+      Console.print(perform(edit job, command, next))
       print_status(job)
     })
   }

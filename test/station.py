@@ -18,13 +18,13 @@ scan_numbers = itertools.count()
 
 
 class Station:
-    def __init__(self, program, sheet, scans, feeders):
+    def __init__(self, program, sheet, scans, feeders, *options):
         self.scans = scans
         self.listener = socket.create_server(("127.0.0.1", 0))
         threading.Thread(target=serve, args=(self.listener, feeders), daemon=True).start()
         port = str(self.listener.getsockname()[1])
         self.process = subprocess.Popen(
-            [program, sheet, scans, "--port", port],
+            [program, sheet, scans, "--port", port, *options],
             stdin=subprocess.PIPE, stdout=subprocess.PIPE, text=True, bufsize=1)
         self.status = self.read_line()
 
@@ -37,6 +37,12 @@ class Station:
         print(command, file=self.process.stdin)
         got, self.status = self.read_line(), self.read_line()
         assert got.startswith(answer), f"{command}: {got}"
+
+    def expect_lines(self, command, *lines):
+        print(command, file=self.process.stdin)
+        for line in lines:
+            got = self.read_line()
+            assert got == line, f"{command}: {got}"
 
     def finish(self):
         self.process.stdin.close()
@@ -129,6 +135,45 @@ def tidy_the_folder(program, scans):
     assert station.finish() == 1
 
 
+def change_jobs(program, scans):
+    feeders = {"1": "F-100", "2": "F-200"}
+    resistor, capacitor = line_of("R10K", "A1", "5000"), line_of("C100N", "B1", "4000")
+    station = Station(program, "demo/setup.csv", scans, feeders)
+    for command in ("preview", "changeover"):
+        station.expect(None, command, "there's no next sheet")
+    assert station.finish() == 1
+
+    station = Station(program, "demo/setup.csv", scans, feeders, "--next", "demo/next.csv")
+    expect, expect_lines = station.expect, station.expect_lines
+    expect(resistor, "load 1", "slot 1 released")
+    expect(capacitor, "load 2", "slot 2 released")
+    expect_lines("roll call", "nothing to report", "ready to run")
+
+    feeders["1"] = "F-200"
+    expect_lines("roll call", "slot 1 blocked: the feeder is F-200, and should be F-100",
+                 "slot 2 blocked: its feeder answered for slot 1", "waiting for [1, 2]")
+    feeders["1"] = "F-100"
+    expect(resistor, "load 1", "slot 1 released")
+    expect(capacitor, "load 2", "slot 2 released")
+    expect(None, "splice 2", "slot 2 blocked: scan the reel's label first")
+
+    # A reply with a field too many is garbled. The scan waits for the load at the end.
+    scan(scans, line_of("L1U", "C1", "100"))
+    feeders["1"] = "F-100;1"
+    unanswered = "slot 1 blocked: the slot was unanswered, so call the roll again"
+    expect_lines("roll call", unanswered,
+                 "slot 2 blocked: the slot still needs a splice or a load", "waiting for [1, 2]")
+    expect_lines("preview", "keep [1], load [3], clear [2]", "waiting for [1, 2]")
+    expect_lines("changeover", unanswered, "waiting for [1, 3]")
+    feeders.update({"1": "F-100", "3": "F-300"})
+    expect_lines("roll call", "nothing to report", "waiting for [3]")
+    expect(None, "load 3", "slot 3 released: L1U from C1 on F-300")
+
+    del feeders["3"]
+    expect_lines("roll call", "slot 3 blocked: there's no feeder in the slot", "waiting for [3]")
+    assert station.finish() == 1
+
+
 def set_up_a_large_machine(program, scans):
     slots = range(1, 301)
     sheet = scans / "sheet.csv"
@@ -137,14 +182,18 @@ def set_up_a_large_machine(program, scans):
     for _ in range(5000):
         scan(scans, "an old scan")
 
-    station = Station(program, sheet, scans, {str(n): f"F-{n}" for n in slots})
+    station = Station(program, sheet, scans, {str(n): f"F-{n}" for n in slots}, "--next", sheet)
     for n in slots:
         station.expect(line_of(f"P{n}-49", f"R{n}", "1"), f"load {n}", f"slot {n} released")
+    station.expect_lines("preview", f"keep {list(slots)}, load [], clear []", "ready to run")
+    for command in ("roll call", "changeover"):
+        station.expect_lines(command, "nothing to report", "ready to run")
     assert station.finish() == 0
 
 
 with tempfile.TemporaryDirectory() as folder:
     program = f"{folder}/station"
     subprocess.run(["stet", "build", "demo/station.stet", "-o", program], check=True)
-    for check in (run_a_shift, lose_the_folder, tidy_the_folder, set_up_a_large_machine):
+    for check in (run_a_shift, lose_the_folder, tidy_the_folder, change_jobs,
+                  set_up_a_large_machine):
         check(program, pathlib.Path(tempfile.mkdtemp(dir=folder)))
