@@ -12,6 +12,15 @@ pub data Preview {
 
 // Says what a changeover would do now, before its roll call.
 pub fn Job.preview(self, next: Setup) -> Preview uses nothing {
+  claim every slot: Slot { result.keep.has(slot) == @is_kept_by(next, slot) }
+  claim every slot: Slot {
+    result.load.has(slot) == (next.get(slot) is not none and not @is_kept_by(next, slot))
+  }
+
+  claim every slot: Slot {
+    result.clear.has(slot) == (not @tape(slot).is_empty() and next.get(slot) is none)
+  }
+
   Preview {
     keep: next.slots().filter(slot => @can_keep(slot, next)),
     load: next.slots().filter(slot => not @can_keep(slot, next)),
@@ -22,19 +31,85 @@ pub fn Job.preview(self, next: Setup) -> Preview uses nothing {
 // Forgets each tape that can't be kept under the new sheet, and returns the report of a roll call
 // of the others.
 pub fn Job.change_over(edit self, take next: Setup) -> List<BlockedSlot> uses FeederHost {
-  for slot in @loaded_slots() {
-    if not @can_keep(slot, next) { @unload(slot) }
+  claim identical(@setup, next) and @has_missed_scans == old @has_missed_scans
+
+  // No slot runs without its feeder's word, after a refused check, or with another tape.
+  claim every slot: Slot {
+    @is_blocked(slot)
+      or (@was_heard(slot) and (old @accepted).has(slot) and @tape(slot) == (old self).tape(slot))
   }
 
+  // No part of the old job is left where the new one doesn't take it.
+  claim every slot: Slot {
+    every reel in @tape(slot) {
+      next.get(slot) is some(row) and (reel.part == row.part or row.alternates.has(reel.part))
+    }
+  }
+
+  claim every slot: Slot {
+    if (old self).is_kept_by(next, slot) {
+      @follows_replies(slot, (old self).tape(slot), true)
+    } else {
+      @is_blocked(slot) and @tape(slot).is_empty()
+    }
+  }
+
+  claim if was_always_answered() {
+    every slot: Slot { @tape(slot).is_empty() or @was_heard(slot) }
+  }
+
+  claim every slot: Slot {
+    reports(result, slot) == ((old self).is_kept_by(next, slot) and @is_blocked(slot))
+  }
+
+  @unload_all_but_kept(next)
   @setup = next
   @roll_call()
 }
 
+fn Job.unload_all_but_kept(edit self, next: Setup) {
+  claim identical(@setup, old @setup) and @has_missed_scans == old @has_missed_scans
+  claim every slot: Slot {
+    if (old self).is_kept_by(next, slot) {
+      @accepted.has(slot) and @tape(slot) == (old self).tape(slot)
+    } else {
+      @tape(slot).is_empty()
+    }
+  }
+
+  dropped = @loaded_slots().filter(slot => not @can_keep(slot, next))
+  prove every slot: Slot {
+    dropped.has(slot) == (not @tape(slot).is_empty() and not @is_kept_by(next, slot))
+  }
+
+  for at, slot in dropped {
+    invariant identical(@setup, old @setup) and @has_missed_scans == old @has_missed_scans
+    invariant every each: Slot {
+      if dropped[..at].has(each) {
+        @tape(each).is_empty()
+      } else {
+        @tape(each) == (old self).tape(each) and @accepted.has(each) == (old @accepted).has(each)
+      }
+    }
+
+    @unload(slot)
+  }
+}
+
 fn Job.can_keep(self, slot: Slot, next: Setup) -> Bool {
+  claim result == @is_kept_by(next, slot)
+
   // Any reel on the tape might be the one that's running.
   @accepted.has(slot)
     and @setup.get(slot) is some(row)
     and next.get(slot) is some(next_row)
     and next_row.feeder == row.feeder
     and @tape(slot).all(reel => next_row.accepts(reel.part))
+}
+
+spec fn Job.is_kept_by(self, next: Setup, slot: Slot) -> Bool {
+  @accepted.has(slot)
+    and next.get(slot) is some(row)
+    and @setup.get(slot)?.feeder == row.feeder
+    and every reel in @tape(slot) { reel.part == row.part or row.alternates.has(reel.part) }
 }

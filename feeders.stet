@@ -88,6 +88,10 @@ pub unique type Job {
   claim every slot, release in @releases {
     @tapes.get(slot) is some(tape) and tape.last() == release.reel()
   }
+  // A slot only runs or waits with a reel on its tape.
+  claim every _, tape in @tapes { tape.size > 0 }
+  claim every slot in @accepted { @tapes.has(slot) }
+  claim every slot, _ in @releases { @accepted.has(slot) }
   // Even a method that's added later can't release a slot without a fresh scan and the feeder's
   // word. Only a roll call, which a changeover ends with, needs no scan.
   claim every pub method except [roll_call, change_over] {
@@ -97,7 +101,14 @@ pub unique type Job {
       }
     }
   }
-  // Nor can it leave a slot loaded whose feeder has answered for another.
+  // No method at all lets a slot run or wait, except with the tape that its last check accepted.
+  claim every pub method {
+    every slot in @accepted {
+      ((old @accepted).has(slot) and @tape(slot) == (old self).tape(slot))
+        or (@release(slot) is some(release) and was_just_seen(release))
+    }
+  }
+  // Nor can one leave a slot loaded whose feeder has answered for another.
   claim every pub method {
     every slot: Slot {
       if @has_feeder_answered_elsewhere(slot) { @is_blocked(slot) and @tape(slot).is_empty() }
@@ -141,7 +152,7 @@ pub fn Job.is_ready(self) -> Bool {
 // Checks the feeder in this slot and the reel that was just scanned, and unblocks the slot if they
 // match the setup. If it fails, the slot is blocked, even if it wasn't before.
 pub fn Job.load(edit self, slot: Slot) fails Refusal uses Clock, FeederHost, Scanner {
-  claim @is_blocked(slot) == fails
+  claim @is_blocked(slot) == fails and @accepted.has(slot) == succeeds
   claim @differs_only_in(slot, old self)
   claim Scanner.take_scans.calls.size == 1
   claim @has_missed_scans == not Scanner.take_scans returned :scanned(_)
@@ -169,7 +180,7 @@ pub fn Job.load(edit self, slot: Slot) fails Refusal uses Clock, FeederHost, Sca
 pub fn Job.splice(edit self, slot: Slot) fails Refusal uses Clock, FeederHost, Scanner {
   spec tape_before = (old self).tape(slot)
 
-  claim @is_blocked(slot) == fails
+  claim @is_blocked(slot) == fails and @accepted.has(slot) == succeeds
   claim @differs_only_in(slot, old self)
   claim Scanner.take_scans.calls.size == 1
   claim @has_missed_scans == not Scanner.take_scans returned :scanned(_)
@@ -203,7 +214,7 @@ pub fn Job.splice(edit self, slot: Slot) fails Refusal uses Clock, FeederHost, S
 
 // Blocks the slot until it's loaded again.
 pub fn Job.unload(edit self, slot: Slot) {
-  claim @is_blocked(slot) and @tape(slot).is_empty()
+  claim @is_blocked(slot) and @tape(slot).is_empty() and not @accepted.has(slot)
   claim @differs_only_in(slot, old self) and @has_missed_scans == old @has_missed_scans
 
   _ = @releases.swap_remove(slot)
@@ -400,6 +411,8 @@ spec fn Job.differs_only_in(self, slot: Slot, before: Job) -> Bool {
   identical(@setup, before.setup) and every other: Slot {
     other == slot
       or @has_feeder_answered_elsewhere(other)
-      or (identical(@release(other), before.release(other)) and @tape(other) == before.tape(other))
+      or (identical(@release(other), before.release(other))
+        and @tape(other) == before.tape(other)
+        and @accepted.has(other) == before.accepted.has(other))
   }
 }

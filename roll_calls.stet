@@ -10,13 +10,44 @@ pub data BlockedSlot { slot: Slot, reason: BlockReason }
 // Asks the host about each slot that has a tape, and reports those that end up blocked, in the
 // sheet's order. A slot that's blocked only for want of an answer is released by a later roll call.
 pub fn Job.roll_call(edit self) -> List<BlockedSlot> uses FeederHost {
+  claim identical(@setup, old @setup) and @has_missed_scans == old @has_missed_scans
+
+  // No slot runs without its feeder's word, after a refused check, or with another tape.
+  claim every slot: Slot {
+    @is_blocked(slot)
+      or (@was_heard(slot) and (old @accepted).has(slot) and @tape(slot) == (old self).tape(slot))
+  }
+
+  // Only the host's word that a feeder has gone costs a rescan.
+  claim every slot: Slot {
+    @follows_replies(slot, (old self).tape(slot), (old @accepted).has(slot))
+  }
+
+  claim if was_always_answered() {
+    every slot: Slot { @tape(slot).is_empty() or @was_heard(slot) }
+  }
+
+  claim every slot: Slot {
+    reports(result, slot) == (not (old self).tape(slot).is_empty() and @is_blocked(slot))
+  }
+
   loaded = @loaded_slots()
 
   // Each release has to be earned again, so stopping early leaves the remaining slots blocked.
   @releases.clear()
 
   var reasons = Map<Slot, BlockReason>(), unanswered_in_a_row = 0
-  for slot in loaded {
+  for at, slot in loaded {
+    invariant identical(@setup, old @setup) and @has_missed_scans == old @has_missed_scans
+    invariant every each: Slot {
+      @follows_replies(each, (old self).tape(each), (old @accepted).has(each))
+    }
+
+    invariant if was_always_answered() {
+      unanswered_in_a_row == 0
+        and every i in 0..at { @tape(loaded[i]).is_empty() or @was_heard(loaded[i]) }
+    }
+
     // An earlier reply may have named this slot's feeder.
     if @tape(slot).is_empty() { continue }
 
@@ -36,12 +67,18 @@ pub fn Job.roll_call(edit self) -> List<BlockedSlot> uses FeederHost {
     if unanswered_in_a_row == max_unanswered_in_a_row { break }
   }
 
+  prove every each: Slot {
+    @follows_replies(each, (old self).tape(each), (old @accepted).has(each))
+  }
+
   blocked = loaded.filter(slot => @is_blocked(slot))
   blocked.map(slot => BlockedSlot { slot, reason: reasons.get(slot) else :unanswered })
 }
 
 // Returns the slots that have tapes, in the sheet's order.
 fn Job.loaded_slots(self) -> List<Slot> {
+  claim every slot: Slot { result.has(slot) == not @tape(slot).is_empty() }
+
   @setup.slots().filter(slot => not @tape(slot).is_empty())
 }
 
@@ -65,4 +102,44 @@ fn Job.hear(edit self, slot: Slot, identity: Identity, edit reasons: Map<Slot, B
 fn Job.forget(edit self, slot: Slot, reason: BlockReason, edit reasons: Map<Slot, BlockReason>) {
   if not @tape(slot).is_empty() { reasons[slot] = reason }
   @unload(slot)
+}
+
+// The slot came to a roll call with this tape, and was released or waiting if `was_accepted`.
+spec fn Job.follows_replies(self, slot: Slot, tape: [Reel], was_accepted: Bool) -> Bool {
+  if @was_found_gone(slot) {
+    @tape(slot).is_empty() and not @accepted.has(slot) and @is_blocked(slot)
+  } else {
+    @tape(slot) == tape
+      and @accepted.has(slot) == was_accepted
+      and @is_blocked(slot) == not (was_accepted and @was_heard(slot))
+  }
+}
+
+// The host was asked about the slot, and answered in time that the slot's own feeder is in it.
+spec fn Job.was_heard(self, slot: Slot) -> Bool {
+  @setup.get(slot) is some(row)
+    and any FeederHost.identify(asked) returned :found(identity) {
+      asked == slot and identity.slot == slot and identity.feeder == row.feeder
+    }
+}
+
+// The host said that the slot is empty, that its feeder or that feeder's slot is wrong, or that its
+// feeder is somewhere else.
+spec fn Job.was_found_gone(self, slot: Slot) -> Bool {
+  @has_feeder_answered_elsewhere(slot)
+    or (@setup.get(slot) is some(row)
+      and any FeederHost.identify(asked) returned reply {
+        asked == slot
+          and (reply is :empty
+            or (reply is :found(identity)
+              and (identity.slot != slot or identity.feeder != row.feeder)))
+      })
+}
+
+spec fn was_always_answered() -> Bool {
+  every FeederHost.identify returned reply { reply is :found(_) | :empty }
+}
+
+spec fn reports(report: [BlockedSlot], slot: Slot) -> Bool {
+  any blocked in report { blocked.slot == slot }
 }
