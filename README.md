@@ -31,7 +31,10 @@ fn main() {
 |-|-|
 | `job.load(slot)` | Checks the slot's feeder and the reel that was just scanned, which can't be empty. If it fails, with a `Refusal`, the slot is blocked and has to be loaded again. |
 | `job.splice(slot)` | Does the same for the next reel on a loaded tape, which also has to be a new reel. If it fails, the slot is blocked, and the operator can try another reel. But if the feeder was found missing or changed, it takes a `load`. |
-| `job.unload(slot)` | Blocks the slot. Call it when a feeder is pulled, since nothing is watched between checks. |
+| `job.unload(slot)` | Blocks the slot. Call it when a feeder is pulled, since nothing is watched between calls. |
+| `job.roll_call()` | Asks whether each loaded feeder is still in its slot, and reports the slots that end up blocked. |
+| `job.change_over(next)` | Moves the job to a new `Setup`, keeps the slots that needn't change, and calls their roll. |
+| `job.preview(next)` | Lists the slots that a changeover would `keep`, and those to `load` and to `clear`. It changes nothing and asks no feeder. |
 | `job.release(slot)` | Lends the slot's `Release`, if it has one. Have your code that lets a slot run take one: you can't make it, copy it, or keep it once the job changes. |
 | `job.is_blocked(slot)`, `job.blocked_slots()`, `job.is_ready()` | Say what's still blocked. |
 | `job.tape(slot)` | Lists the reels that were accepted on the slot's tape. |
@@ -40,7 +43,7 @@ A reel's id has to be unique. A load or a splice is refused with `:on_another_ta
 
 A feeder's id has to be unique too. If the reply to a check names the feeder that the sheet gives another slot, that slot is blocked as well, and its tape is forgotten, whichever slot the feeder says it's in. A check that's refused before it asks the host, as for its scan or for a slot that the job doesn't use, can't notice this.
 
-A job isn't saved, so after a restart every slot is blocked. The host has 5 seconds to answer, and the folder 30. Give each job a newly opened `DropFolder`, so that no scan is left over from the last job.
+A job isn't saved, so after a restart every slot is blocked. The host has 5 seconds to answer, and the folder 30. Give each job a newly opened `DropFolder`, so that no scan is left over from the last job. A changeover continues the same `Job`, with the same folder.
 
 A scan is good for 60 seconds from when its file was written. If any waiting scan is older than that, or is dated more than 60 seconds ahead, the check is refused with `:scan_too_old`, and its scans are used up. The time that the check itself takes counts too. This has two limits:
 - The station's clock and the one that dates the files have to agree. If the files' clock is ahead, a scan lasts that much longer, and if they're over a minute apart, new scans are refused.
@@ -59,17 +62,33 @@ test "a wrong reel leaves its slot blocked" with feeders {
 }
 ```
 
+## Roll calls and changeovers
+A roll call goes through the sheet in order, and asks the host once about each slot that still has a tape. It returns a `BlockedSlot { slot, reason }` for each of those that ends up blocked, in the same order.
+
+| The reply | The slot | The reason |
+|-|-|-|
+| Its own feeder, from that slot | Is released with the same reel, unless a refused splice had blocked it. | None, or `:needs_splice_or_load` |
+| Empty, or a wrong feeder or slot | Is blocked, and its tape is forgotten. | `:no_feeder` or `:mismatch(…)` |
+| Its feeder, when another slot was asked about | Is blocked, and its tape is forgotten. | `:answered_for(slot)` |
+| Unreachable, late or garbled | Is blocked, and keeps its tape. | `:unanswered` |
+
+A forgotten tape's reason is whatever first caused that. After three unanswered slots in a row, or if it's canceled, the roll call stops asking, and the rest count as unanswered. A released slot that goes unanswered is *waiting*: the next roll call that hears its feeder releases it with no scan. A load, a splice or an unload ends the waiting, even one that's refused, and so does forgetting the tape.
+
+A changeover keeps a slot if it's released or waiting, and the new sheet gives it the same feeder and accepts every reel on its tape. Every other slot is blocked and its tape is forgotten, even if its feeder only moves. The report is that of the kept slots' roll call, so use `job.blocked_slots()` for all that's left to do. A preview's `keep` and `load` are in the new sheet's order. Its `clear` has the slots with tapes that the new sheet doesn't use, in the old sheet's order.
+
+None of the three reads or uses up scans, so one that's waiting counts for the next check. And a feeder only says who and where it is, so **a reel that's swapped between two answers of its feeder goes unnoticed.**
+
 ## The demo
 demo/station.stet is a whole station, and demo/feeder_host.py a pretend machine for it.
 
 ```sh
 stet build demo/station.stet -o tmp/station
 mkdir -p tmp/scans
-python3 demo/feeder_host.py 7070 1=F-100 2=F-200 &
-tmp/station demo/setup.csv tmp/scans --port 7070
+python3 demo/feeder_host.py 7070 1=F-100 2=F-200 3=F-300 &
+tmp/station demo/setup.csv tmp/scans --port 7070 --next demo/next.csv
 ```
 
-In another terminal, scan a reel with `echo 'R10K;A1;5000;84' > tmp/scans/1.label`. Then type `load 1` at the station.
+In another terminal, scan a reel with `echo 'R10K;A1;5000;84' > tmp/scans/1.label`. Then type `load 1` at the station. It also takes `splice 1`, `unload 1`, `roll call`, `preview` and `changeover`. The last two always use the sheet that `--next` names, which is read when the station starts.
 
 ## Formats
 - **Names** of parts, feeders and reels are printable ASCII, with no semicolon and no space at either end. They're compared exactly, so case matters. A slot is a whole number from 0.
@@ -80,8 +99,8 @@ In another terminal, scan a reel with `echo 'R10K;A1;5000;84' > tmp/scans/1.labe
 
 ## What's proved
 Checks:
-- A slot is released only if the feeder that just answered is the setup's, says that it's in that slot, and the label that was just scanned spells an acceptable part.
-- Each scan behind a release was dated within 60 seconds of the station's clock, read after the feeder had answered.
+- A load or a splice releases a slot only if the feeder that just answered is the setup's, says that it's in that slot, and the label that was just scanned spells an acceptable part.
+- Each scan behind such a release was dated within 60 seconds of the station's clock, read after the feeder had answered.
 - A part is acceptable exactly when it's the slot's part or one of its alternates. No other part is ever accepted onto a tape, and nor is an empty reel.
 - A splice is accepted only on a loaded slot, and only for a reel that isn't on that tape already. A refused splice forgets the tape exactly when the host said that the right feeder isn't in the slot.
 - No reel id is ever on two tapes of a job, and a released slot's reel is the last on its tape.
@@ -89,6 +108,14 @@ Checks:
 - Each check asks for the scans exactly once. If it doesn't get them, the job's next check is refused.
 - Every slot starts blocked. A load or a splice leaves its slot blocked exactly when it fails, and changes no other slot, except as below. A job is ready exactly when none of its slots is blocked.
 - If the host names a slot's feeder when it's asked about another slot, the first slot is blocked and its tape is forgotten. No setup gives a feeder two slots.
+
+Roll calls and changeovers:
+- After either, a slot is released only if its own feeder answered from that slot during it, its last load or splice was accepted, and its tape has been kept since.
+- A roll call forgets a tape exactly when a reply says that the slot is empty, that its feeder or that feeder's slot is wrong, or that its feeder is elsewhere. Otherwise a released or waiting slot is released if its feeder was heard, and waits if it wasn't.
+- If the host answers every question, the feeder of every slot that still has a tape was heard.
+- A changeover keeps exactly the released or waiting slots whose feeder is the same and whose reels the new sheet all accepts, and treats them as a roll call does under the new sheet. Afterward no tape holds a part that the new sheet doesn't accept for that slot.
+- A report names exactly the slots that had tapes, or in a changeover were kept, and end up blocked. A preview's three lists have exactly the slots that they should.
+- None of the three reads scans. After a check that couldn't read them, the next is refused even if one of the three comes between.
 
 Names:
 - A release has the part, the reel id and the quantity that its label spells, with the names byte for byte. Every well-formed label is read, and `reel.label()` prints one that reads back.
@@ -103,6 +130,7 @@ The proofs stop at the ports. They take the word of whatever provides `FeederHos
 
 ## What's only tested
 - Which reason a refusal gives, and which slot it names. It's compared with a model.
+- Which slots a roll call asks about, in what order, and when it stops, the reasons in its report, and the order of a report and of a preview's lists. These are compared with the same model.
 - That a good sheet is accepted, and which bad ones are refused. The reader is compared with a plain one.
 - That `TcpHost` gets a good reply through, says that a slot is empty only when the host does, and gives up on a bad one.
 - That `DropFolder` finds every new scan, knows a used one that's renamed, and notices when another folder has stood in for its own, even during a check. So the rule that a scan counts for one check only is partly proved and partly tested. Both providers run under simulated faults, and against a real socket and folder.
