@@ -32,12 +32,13 @@ pub fn Job.roll_call(edit self) -> List<BlockedSlot> uses FeederHost {
   }
 
   loaded = @loaded_slots()
+  rows = @setup.row_list()
 
   // Each release has to be earned again, so stopping early leaves the remaining slots blocked.
   @releases.clear()
 
   var reasons = Map<Slot, BlockReason>(), unanswered_in_a_row = 0
-  for at, slot in loaded {
+  for at, row in rows {
     invariant identical(@setup, old @setup) and @has_missed_scans == old @has_missed_scans
     invariant every each: Slot {
       @follows_replies(each, (old self).tape(each), (old @accepted).has(each))
@@ -45,11 +46,12 @@ pub fn Job.roll_call(edit self) -> List<BlockedSlot> uses FeederHost {
 
     invariant if was_always_answered() {
       unanswered_in_a_row == 0
-        and every i in 0..at { @tape(loaded[i]).is_empty() or @was_heard(loaded[i]) }
+        and every i in 0..at { @tape(rows[i].slot).is_empty() or @was_heard(rows[i].slot) }
     }
 
-    // An earlier reply may have named this slot's feeder.
-    if @tape(slot).is_empty() { continue }
+    // A slot with no tape isn't asked about, even if it had one until an earlier reply.
+    slot = row.slot
+    reel = copy (@tape(slot).last() else continue)
 
     reply = FeederHost.identify(slot)
     if @other_slot_named_by(reply, slot) is some(home) {
@@ -58,7 +60,7 @@ pub fn Job.roll_call(edit self) -> List<BlockedSlot> uses FeederHost {
 
     unanswered_in_a_row = if reply is :found(_) | :empty { 0 } else { unanswered_in_a_row + 1 }
     match reply {
-      :found(identity) => @hear(slot, identity, edit reasons)
+      :found(identity) => @hear(row, identity, reel, edit reasons)
       :empty => @forget(slot, :no_feeder, edit reasons)
       :unreachable(_) | :garbled | :malformed | :timed_out | :cut_short(_) => {}
       :canceled => break
@@ -82,12 +84,18 @@ fn Job.loaded_slots(self) -> List<Slot> {
   @setup.slots().filter(slot => not @tape(slot).is_empty())
 }
 
-// Acts on a feeder's answer from this slot.
-fn Job.hear(edit self, slot: Slot, identity: Identity, edit reasons: Map<Slot, BlockReason>) {
-  proved require not @tape(slot).is_empty()
+// Acts on a feeder's answer from the row's slot, whose tape ends with this reel.
+fn Job.hear(
+  edit self,
+  row: SlotSetup,
+  identity: Identity,
+  reel: Reel,
+  edit reasons: Map<Slot, BlockReason>,
+) {
+  proved require @setup.get(row.slot) == row and @tape(row.slot).last() == reel
 
-  tape = @tape(slot)
-  release = releases.issue(@setup.row_of(slot), identity, tape[tape.size - 1]) catch mismatch {
+  slot = row.slot
+  release = releases.issue(row, identity, reel) catch mismatch {
     return @forget(slot, :mismatch(mismatch), edit reasons)
   }
 

@@ -83,12 +83,6 @@ pub fn Setup.new(rows: [SlotSetup]) -> Setup fails SetupError {
 // Returns none for a slot that the job doesn't use.
 pub fn Setup.get(self, slot: Slot) -> read SlotSetup? { @rows.get(slot) }
 
-internal fn Setup.row_of(self, slot: Slot) -> read SlotSetup {
-  proved require @get(slot) is not none
-
-  @rows[slot]
-}
-
 // Returns none for a feeder that the job doesn't use.
 internal fn Setup.slot_of(self, feeder: FeederId) -> Slot? {
   claim every slot: Slot {
@@ -103,6 +97,16 @@ pub fn Setup.slots(self) -> List<Slot> {
   claim every slot: Slot { result.has(slot) == (@get(slot) is not none) }
 
   @rows.keys()
+}
+
+// Returns the sheet's rows, in its order.
+internal fn Setup.row_list(self) -> List<SlotSetup> {
+  claim every row in result { @get(row.slot) == row }
+  claim every slot: Slot {
+    @get(slot) is none or any row in result { row.slot == slot }
+  }
+
+  @rows.values()
 }
 
 // Reads a sheet in CSV, with the columns slot, feeder, part and alternates.
