@@ -134,4 +134,4 @@ The proofs stop at the ports. They take the word of whatever provides `FeederHos
 - That a good sheet is accepted, and which bad ones are refused. The reader is compared with a plain one.
 - That `TcpHost` gets a good reply through, says that a slot is empty only when the host does, and gives up on a bad one.
 - That `DropFolder` finds every new scan, knows a used one that's renamed, and notices when another folder has stood in for its own, even during a check. So the rule that a scan counts for one check only is partly proved and partly tested. Both providers run under simulated faults, and against a real socket and folder.
-- That the compiler refuses a station that tries to make, copy or keep a release, and that `stet add` warns of no guard.
+- That the compiler refuses a station that tries to make, copy or keep a release, and that `stet add` warns of no guard. That last test is slow/importers.sh, which is run by hand.
