@@ -1,21 +1,23 @@
 # Notes
 
 ## Open questions about the spec
-None.
+What should a withdrawal do when a reel of that part is already on the slot's tape? The request was to keep running with nothing scanned again, but rule 1 forbids a slot to run a part that its setup doesn't accept, and any reel on a tape might be the one that's running. So for now the withdrawal succeeds, the slot is blocked, and its tape is forgotten, as in a changeover. The slot has to be loaded again, even if that reel was in fact used up.
 
 ## Rules that must always hold
-1. A slot is never released unless the feeder, the slot it sits in and the reel's part all match the setup sheet for that slot. After a changeover, that's the new sheet.
+1. A slot is never released unless the feeder, the slot it sits in and the reel's part all match the setup sheet for that slot. After a changeover, that's the new sheet. It includes the approvals and withdrawals since the sheet came into use, and no earlier ones.
 2. A part is acceptable exactly when it's the slot's part or one of that slot's alternates.
 3. A load or a splice is never accepted unless the new reel holds an acceptable part, and more than none of it.
 4. A label with a wrong check digit is never believed.
 5. Every slot starts blocked, and a check that fails for any reason leaves its slot blocked and the others as they were. Rule 10 is the only exception.
 6. Nothing but the package can make a release.
-7. A scan counts for one check only. If it was waiting when one of a job's checks ran, it never passes a later one. And while the last reel is on a tape, its scan never passes the next reel, however late it comes, unless that's a new load of the same slot. A roll call, a changeover or a preview isn't a check, and reads no scans, so this carries on across them.
+7. A scan counts for one check only. If it was waiting when one of a job's checks ran, it never passes a later one. And while the last reel is on a tape, its scan never passes the next reel, however late it comes, unless that's a new load of the same slot. A roll call, a changeover, a preview, an approval or a withdrawal isn't a check, and reads no scans, so this carries on across them.
 8. A scan that's more than 60 seconds old never passes a load or a splice. Only a roll call or a changeover releases a slot without a fresh scan.
 9. No reel id is ever on two tapes of a job.
 10. No slot stays released or waiting once its feeder has answered for another slot, in a check, a roll call or a changeover.
 11. After a roll call or a changeover, a slot is released only if its own feeder answered from that slot during it, its last load or splice was accepted, and its tape has been kept since.
-12. After a changeover, no tape holds a part that the new sheet doesn't accept for that slot.
+12. No tape holds a part that the setup doesn't accept for that slot, even after a changeover or a withdrawal.
+13. Once a part is withdrawn from a slot, no load or splice accepts it there, until an approval or a new sheet allows it again.
+14. An approval or a withdrawal never releases a blocked slot, and never changes another slot. One that's refused changes nothing.
 
 ## Other rules
 - After a check that couldn't read the scans, the next one is refused as if nothing had been scanned, since its scan can't be told from one that was left behind. The operator scans once more. The same goes for the first check after another folder has taken the drop folder's place, as when a share is mounted again.
