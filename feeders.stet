@@ -3,7 +3,7 @@
 
 pub module
 
-part changeovers, roll_calls
+part alternates, changeovers, roll_calls
 
 must only panic explicitly
 
@@ -22,6 +22,7 @@ pub type ReelId = names.ReelId
 pub type Setup = setup.Setup
 pub type SlotSetup = setup.SlotSetup
 pub type SetupError = setup.SetupError
+pub type AlternateError = setup.AlternateError
 
 pub type Reel = reels.Reel
 pub type Quantity = reels.Quantity

@@ -46,6 +46,17 @@ pub SetupError is Shown {
   }
 }
 
+// Why an approval or a withdrawal is refused.
+pub type AlternateError = unknown_slot
+
+pub AlternateError is Shown {
+  fn text(self) -> Text {
+    match self {
+      :unknown_slot => "this job doesn't use that slot"
+    }
+  }
+}
+
 pub fn Setup.new(rows: [SlotSetup]) -> Setup fails SetupError {
   claim succeeds
     == (rows.size > 0 and every i in 0..rows.size {
@@ -107,6 +118,11 @@ internal fn Setup.row_list(self) -> List<SlotSetup> {
   }
 
   @rows.values()
+}
+
+internal fn Setup.approve(edit self, slot: Slot, part: PartNumber) fails AlternateError {
+  edit row = @rows.get(slot) else fail :unknown_slot
+  if not row.accepts(part) { row.alternates.push(part) }
 }
 
 // Reads a sheet in CSV, with the columns slot, feeder, part and alternates.

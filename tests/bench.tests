@@ -29,9 +29,19 @@ pub fn reel_of(part: PartNumber, id: ReelId = "REEL-1") -> Reel {
   Reel { part, id, quantity: 5000 }
 }
 
+pub fn load(edit job: Job, slot: Slot, part: PartNumber, id: ReelId) {
+  Scanner.scan(reel_of(part, id))
+  job.load(slot)
+}
+
+pub fn splice(edit job: Job, slot: Slot, part: PartNumber, id: ReelId) {
+  Scanner.scan(reel_of(part, id))
+  job.splice(slot)
+}
+
 // Returns a job with five slots, which are running from reels A1 to A5.
 pub fn five_slot_job() -> Job {
-  var job = Job.new(Setup.parse("""
+  running_job(Setup.parse("""
     slot,feeder,part,alternates
     1,F-1,R10K,R10K-B
     2,F-2,R10K,R10K-B
@@ -39,7 +49,11 @@ pub fn five_slot_job() -> Job {
     4,F-4,L1U,
     5,F-5,D1,
     """))
+}
 
+// Returns a job in which each slot runs its main part, slot 1 from reel A1 and so on.
+pub fn running_job(setup: Setup) -> Job {
+  var job = Job.new(setup)
   for slot in job.setup.slots() {
     row = job.setup.get(slot) else panic("that's one of its slots")
     FeederHost.plug_in(slot, row.feeder)

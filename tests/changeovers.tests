@@ -1,5 +1,7 @@
-import feeders { FeederHost, Job, PartNumber, Preview, ReelId, Scanner, Setup, Slot }
-import ./bench { blocked, five_slot_job, ids_on, reel_of, running_id, unanswered, watch }
+import feeders { FeederHost, Preview, Scanner, Setup }
+import ./bench {
+  blocked, five_slot_job, ids_on, load, reel_of, running_id, splice, unanswered, watch,
+}
 
 with feeders
 
@@ -12,16 +14,6 @@ fn new_sheet() -> Setup {
     3,F-3,C220N,
     5,F-9,D1,
     """)
-}
-
-fn load(edit job: Job, slot: Slot, part: PartNumber, id: ReelId) {
-  Scanner.scan(reel_of(part, id))
-  job.load(slot)
-}
-
-fn splice(edit job: Job, slot: Slot, part: PartNumber, id: ReelId) {
-  Scanner.scan(reel_of(part, id))
-  job.splice(slot)
 }
 
 test "a changeover keeps what its preview says, and then only the new sheet counts" {
