@@ -6,3 +6,12 @@ part of feeders
 pub fn Job.approve(edit self, slot: Slot, part: PartNumber) fails AlternateError uses nothing {
   @setup.approve(slot, part)
 }
+
+// Takes the part off the slot's alternates. If a reel of it is on the slot's tape, the slot is
+// blocked until it's loaded again.
+pub fn Job.withdraw(edit self, slot: Slot, part: PartNumber) fails AlternateError uses nothing {
+  @setup.withdraw(slot, part)
+
+  // Any reel on the tape might be the one that's running.
+  if @tape(slot).any(reel => reel.part == part) { @unload(slot) }
+}

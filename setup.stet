@@ -47,12 +47,14 @@ pub SetupError is Shown {
 }
 
 // Why an approval or a withdrawal is refused.
-pub type AlternateError = unknown_slot
+pub type AlternateError = unknown_slot | main_part(PartNumber) | not_an_alternate(PartNumber)
 
 pub AlternateError is Shown {
   fn text(self) -> Text {
     match self {
       :unknown_slot => "this job doesn't use that slot"
+      :main_part(part) => "{part} is the slot's main part, so it can't be withdrawn"
+      :not_an_alternate(part) => "{part} isn't one of the slot's alternates"
     }
   }
 }
@@ -123,6 +125,13 @@ internal fn Setup.row_list(self) -> List<SlotSetup> {
 internal fn Setup.approve(edit self, slot: Slot, part: PartNumber) fails AlternateError {
   edit row = @rows.get(slot) else fail :unknown_slot
   if not row.accepts(part) { row.alternates.push(part) }
+}
+
+internal fn Setup.withdraw(edit self, slot: Slot, part: PartNumber) fails AlternateError {
+  edit row = @rows.get(slot) else fail :unknown_slot
+  if part == row.part { fail :main_part(part) }
+  if not row.alternates.has(part) { fail :not_an_alternate(part) }
+  row.alternates.retain(alternate => alternate != part)
 }
 
 // Reads a sheet in CSV, with the columns slot, feeder, part and alternates.
