@@ -1,8 +1,8 @@
 // Runs generated shifts on a job and on a model that's written from the rules alone.
 
 import feeders {
-  BlockReason, BlockedSlot, FeederHost, FeederId, Identity, Job, PartNumber, Preview, Reel, ReelId,
-  Refusal, Scanner, Setup, Slot, SlotSetup,
+  AlternateError, BlockReason, BlockedSlot, FeederHost, FeederId, Identity, Job, PartNumber,
+  Preview, Reel, ReelId, Refusal, Scanner, Setup, Slot, SlotSetup,
 }
 import ./bench { watch }
 
@@ -29,7 +29,7 @@ fn Sheet.rows(self) -> List<SlotSetup> {
   two = row_of(2, "F-2", "R10K-B", ["R10K", "C100N"])
   three = row_of(3, "F-3", "R10K")
   four = row_of(4, "F-4", "R10K")
-  five = row_of(5, "F-5", "R10K")
+  five = row_of(5, "F-5", "R10K", ["R10K-C", "R10K", "R10K-B", "R10K-C"])
   match self {
     :two_slots => [one, two]
     :five_slots => [one, two, three, four, five]
@@ -55,6 +55,8 @@ table Part       | number: Str {
   capacitor      | "C100N"
   lower_case     | "r10k"
 }
+
+fn Part.part_number(self) -> PartNumber { PartNumber(copy @number) }
 
 // What can be wrong during a check. Each of the three may go wrong by itself, or with the others.
 type FeederFault = missing | swapped | misplaced | swapped_and_misplaced | host_down
@@ -101,10 +103,12 @@ type Step =
   | unload(AnySlot)
   | roll_call(Replies)
   | change_over(Sheet, Replies)
+  | approve(AnySlot, Part)
+  | withdraw(AnySlot, Part)
 
 fn Check.reel(self) -> Reel {
   Reel {
-    part: PartNumber(copy @part.number),
+    part: @part.part_number(),
     id: ReelId("REEL-{@reel_number}"),
     quantity: if @is_empty { 0 } else { 100 },
   }
@@ -162,7 +166,14 @@ fn reply_about(slot: Slot, replies: Replies, sheet: Sheet) -> FeederHost.identif
 }
 
 data ModelSlot { is_running: Bool = false, is_waiting: Bool = false, tape: List<Reel> = [] }
-data Model { sheet: Sheet, slots: List<ModelSlot>, was_scanner_down: Bool = false }
+
+data Model {
+  sheet: Sheet,
+  // The sheet's rows, with the approvals and withdrawals since it came into use.
+  rows: List<SlotSetup>,
+  slots: List<ModelSlot>,
+  was_scanner_down: Bool = false,
+}
 
 fn Model.read_scan(edit self, check: Check) {
   follows_failure = replace(edit @was_scanner_down, check.scan_fault == :scanner_down)
@@ -181,7 +192,7 @@ fn Model.read_scan(edit self, check: Check) {
 }
 
 fn Model.match_setup(edit self, check: Check) {
-  row = @sheet.row(check.slot) else fail Refusal.unknown_slot
+  row = @rows.first_where(each => each.slot == check.slot) else fail Refusal.unknown_slot
   if check.is_swapped() { @slots[check.other_slot()] = ModelSlot {} }
   if check.feeder_fault is some(fault) {
     fail match fault {
@@ -308,6 +319,20 @@ fn Model.change_sheet(edit self, next: Sheet) {
   }
 
   @sheet = next
+  @rows = next.rows()
+}
+
+fn Model.approve(edit self, slot: Slot, part: PartNumber) {
+  at = @rows.find_where(row => row.slot == slot) else fail AlternateError.unknown_slot
+  if part != @rows[at].part { @rows[at].alternates.push_unique(part) }
+}
+
+fn Model.withdraw(edit self, slot: Slot, part: PartNumber) {
+  at = @rows.find_where(row => row.slot == slot) else fail AlternateError.unknown_slot
+  if part == @rows[at].part { fail AlternateError.main_part(part) }
+  if not @rows[at].alternates.has(part) { fail AlternateError.not_an_alternate(part) }
+  while @rows[at].alternates.find(part) is some(i) { _ = @rows[at].alternates.remove(i) }
+  if not @slots[slot].tape.all(reel => fits(@rows[at], reel)) { @slots[slot] = ModelSlot {} }
 }
 
 // Calls the model's roll, and expects `act` to ask the same questions and give the same report.
@@ -320,7 +345,7 @@ fn expect_roll_call(edit model: Model, replies: Replies, act: fn() -> List<Block
   expect watch(act) == (report, asked)
 }
 
-fn refusal_of(check: fn() fails Refusal) -> Refusal? {
+fn refusal_of<E>(check: fn() fails E) -> E? {
   check() catch refusal { return refusal }
   none
 }
@@ -329,7 +354,7 @@ fn run_shift(steps: [Step], sheet: Sheet = :two_slots) {
   // The last shift may have ended with a scan that couldn't be read.
   Scanner.waiting.clear()
   var job = Job.new(Setup.new(sheet.rows()))
-  var model = Model { sheet, slots: List.filled(6, ModelSlot {}) }
+  var model = Model { sheet, rows: sheet.rows(), slots: List.filled(6, ModelSlot {}) }
   for step in steps {
     match step {
       :load(check) => {
@@ -351,7 +376,17 @@ fn run_shift(steps: [Step], sheet: Sheet = :two_slots) {
         model.change_sheet(next)
         expect_roll_call(edit model, replies, () => job.change_over(setup))
       }
+      :approve(slot, part) => {
+        expect refusal_of(() => job.approve(slot, part.part_number()))
+          == refusal_of(() => model.approve(slot, part.part_number()))
+      }
+      :withdraw(slot, part) => {
+        expect refusal_of(() => job.withdraw(slot, part.part_number()))
+          == refusal_of(() => model.withdraw(slot, part.part_number()))
+      }
     }
+
+    for row in model.rows { expect job.setup.get(row.slot) == row }
 
     for slot in 1..=5 {
       expected = model.slots[slot]
@@ -465,6 +500,25 @@ test "whatever is done to a slot, running or waiting, any changeover goes as the
       run_five_slots([:roll_call(replies), step])
       for next in Sheet.all {
         run_five_slots([:roll_call(replies), step, :change_over(next, [])])
+      }
+    }
+  }
+}
+
+// Slot 1 has two parts on its tape, slot 2 runs an alternate, and slot 5 lists one twice.
+test "any two changes of a slot's alternates, running or not, go as the model says" {
+  slot = each<AnySlot>(1, 2, 5)
+  first = each(Part.all)
+  refused = Check { slot, part: :resistor, reel_number: 6, is_empty: true }
+  before = each<Step>(:roll_call([]), :roll_call([(slot, :garbled)]), :splice(refused))
+  spliced = Check { slot: 1, part: :other_resistor, reel_number: 6 }
+  for second in Part.all {
+    check = Check { slot, part: first, reel_number: 6 }
+    for change in [Step.approve(slot, first), :withdraw(slot, first)] {
+      for next in [Step.approve(slot, second), :withdraw(slot, second)] {
+        run_five_slots([:splice(spliced), before, change, next])
+        run_five_slots([before, change, :splice(check), next, :load(check)])
+        run_five_slots([before, change, next, :change_over(:five_slots, []), :splice(check)])
       }
     }
   }
