@@ -2,7 +2,7 @@
 // with 0 if the job is ready when they end.
 
 import cli
-import feeders { BlockedSlot, FeederHost, Job, Scanner, Setup, Slot }
+import feeders { BlockedSlot, FeederHost, Job, PartNumber, Scanner, Setup, Slot }
 import grants
 import io
 import net
@@ -23,10 +23,17 @@ Options is cli.Cli {
 }
 
 type Action = load | splice | unload
-type Command = on_slot(Action, Slot) | roll_call | preview | changeover
+type Change = approve | withdraw
 
-const usage =
-  "type load, splice or unload, and then a slot, or else roll call, preview or changeover"
+type Command =
+  | on_slot(Action, Slot)
+  | on_alternates(Change, Slot, PartNumber)
+  | roll_call
+  | preview
+  | changeover
+
+const usage = "type load, splice or unload and a slot, approve or withdraw and a slot and a part, "
+  + "or else roll call, preview or changeover"
 
 const no_next_sheet = "there's no next sheet, so start the station with --next"
 
@@ -36,6 +43,15 @@ fn parse_command(line: Str) -> Command? {
     ["preview"] => :preview
     ["changeover"] => :changeover
     [action, slot] => :on_slot(try Action.from_name(action), try slot.bytes.parse_digits(10))
+    [change, slot, _, ..] => {
+      // A part may have spaces in it, so it's the whole rest of the line.
+      part = line.trim().trim_prefix(change).trim().trim_prefix(slot).trim()
+      :on_alternates(
+        try Change.from_name(change),
+        try slot.bytes.parse_digits(10),
+        try PartNumber.of(part),
+      )
+    }
     else => none
   }
 }
@@ -44,6 +60,7 @@ fn parse_command(line: Str) -> Command? {
 fn perform(edit job: Job, command: Command, next: Setup?) -> Text {
   match command {
     :on_slot(action, slot) => act_on_slot(edit job, action, slot)
+    :on_alternates(change, slot, part) => change_alternates(edit job, change, slot, part)
     :roll_call => describe(job.roll_call())
     :changeover => describe(job.change_over(next else return no_next_sheet))
     :preview => {
@@ -71,6 +88,31 @@ fn act_on_slot(edit job: Job, action: Action, slot: Slot) -> Text {
 
   release = job.release(slot) else return "slot {slot} blocked"
   "slot {slot} released: {release.reel().part} from {release.reel().id} on {release.feeder()}"
+}
+
+fn change_alternates(edit job: Job, change: Change, slot: Slot, part: PartNumber) -> Text {
+  had_tape = not job.tape(slot).is_empty()
+  {
+    match change {
+      :approve => job.approve(slot, part)
+      :withdraw => job.withdraw(slot, part)
+    }
+  } catch refusal {
+    return "slot {slot} unchanged: {refusal}"
+  }
+
+  row = job.setup.get(slot) else panic("a slot that the job doesn't use is refused")
+  var answer = if row.alternates.is_empty() {
+    "slot {slot} has no alternates"
+  } else {
+    "slot {slot} alternates: {row.alternates.map(alternate => Text(alternate)).join("; ")}"
+  }
+
+  if had_tape and job.tape(slot).is_empty() {
+    answer.add(" ({part} was on its tape, so load it again)")
+  }
+
+  answer
 }
 
 fn print_status(job: Job) {

@@ -174,6 +174,41 @@ def change_jobs(program, scans):
     assert station.finish() == 1
 
 
+def change_alternates(program, scans):
+    sheet = scans / "sheet.csv"
+    sheet.write_text("slot,feeder,part,alternates\n"
+                     "1,F-1,R10K,R10K-B\n2,F-2,R10K,R10K-B;R10K-B\n3,F-3,C100N,C100N\n")
+    written = sheet.read_text()
+    station = Station(program, sheet, scans, {n: f"F-{n}" for n in "123"}, "--next", sheet)
+    expect, expect_lines, ready = station.expect, station.expect_lines, "ready to run"
+    for n, part in enumerate(("R10K", "R10K", "C100N"), 1):
+        expect(line_of(part, f"A{n}", "5000"), f"load {n}", f"slot {n} released")
+
+    expect_lines("approve 3 GRM 104K", "slot 3 alternates: C100N; GRM 104K", ready)
+    expect(line_of("GRM 104K", "B3", "5000"), "splice 3", "slot 3 released: GRM 104K from B3")
+    usage = ("type load, splice or unload and a slot, approve or withdraw and a slot and a part, "
+             "or else roll call, preview or changeover")
+    for command in ("approve 3", "approve 3 A;B", "withdraw 3  ", "approve 3 A\tB",
+                    "approve GRM 104K", "load 3 A"):
+        expect_lines(command, usage)
+    expect_lines("approve 3 C100N", "slot 3 alternates: C100N; GRM 104K", ready)
+
+    # Only the spaces at a part's ends are dropped, even if it starts like its slot.
+    expect_lines(" approve  1   1  K  ", "slot 1 alternates: R10K-B; 1  K", ready)
+    expect_lines("withdraw 1 1 K", "slot 1 unchanged: 1 K isn't one of the slot's alternates", ready)
+    expect_lines("withdraw 1 R10K",
+                 "slot 1 unchanged: R10K is the slot's main part, so it can't be withdrawn", ready)
+    expect_lines("approve 9 R10K-B", "slot 9 unchanged: this job doesn't use that slot", ready)
+    expect_lines("withdraw 2 R10K-B", "slot 2 has no alternates", ready)
+    expect_lines("withdraw 3 GRM 104K",
+                 "slot 3 alternates: C100N (GRM 104K was on its tape, so load it again)",
+                 "waiting for [3]")
+
+    expect_lines("changeover", "nothing to report", "waiting for [3]")
+    expect_lines("approve 1 R10K", "slot 1 alternates: R10K-B", "waiting for [3]")
+    assert station.finish() == 1 and sheet.read_text() == written
+
+
 def set_up_a_large_machine(program, scans):
     slots = range(1, 301)
     sheet = scans / "sheet.csv"
@@ -185,6 +220,8 @@ def set_up_a_large_machine(program, scans):
     station = Station(program, sheet, scans, {str(n): f"F-{n}" for n in slots}, "--next", sheet)
     for n in slots:
         station.expect(line_of(f"P{n}-49", f"R{n}", "1"), f"load {n}", f"slot {n} released")
+        station.expect(None, f"approve {n} Q{n}", f"slot {n} alternates: P{n}-0; P{n}-1;")
+        station.expect(None, f"withdraw {n} P{n}-0", f"slot {n} alternates: P{n}-1;")
     station.expect_lines("preview", f"keep {list(slots)}, load [], clear []", "ready to run")
     for command in ("roll call", "changeover"):
         station.expect_lines(command, "nothing to report", "ready to run")
@@ -195,5 +232,5 @@ with tempfile.TemporaryDirectory() as folder:
     program = f"{folder}/station"
     subprocess.run(["stet", "build", "demo/station.stet", "-o", program], check=True)
     for check in (run_a_shift, lose_the_folder, tidy_the_folder, change_jobs,
-                  set_up_a_large_machine):
+                  change_alternates, set_up_a_large_machine):
         check(program, pathlib.Path(tempfile.mkdtemp(dir=folder)))
