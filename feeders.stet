@@ -22,7 +22,6 @@ pub type ReelId = names.ReelId
 pub type Setup = setup.Setup
 pub type SlotSetup = setup.SlotSetup
 pub type SetupError = setup.SetupError
-pub type AlternateError = setup.AlternateError
 
 pub type Reel = reels.Reel
 pub type Quantity = reels.Quantity
@@ -33,6 +32,7 @@ pub type Identity = releases.Identity
 pub type Mismatch = releases.Mismatch
 pub type Refusal = refusals.Refusal
 pub type BlockReason = refusals.BlockReason
+pub type AlternateError = refusals.AlternateError
 
 // The machine's feeder host, which passes a question on to the feeder in a slot.
 pub port FeederHost {
@@ -113,6 +113,12 @@ pub unique type Job {
   claim every pub method {
     every slot: Slot {
       if @has_feeder_answered_elsewhere(slot) { @is_blocked(slot) and @tape(slot).is_empty() }
+    }
+  }
+  // A withdrawn part stays out until an approval or a new sheet allows it again.
+  claim every pub method except [approve, change_over] {
+    every slot: Slot {
+      every part: PartNumber { (old self).allows(slot, part) or not @allows(slot, part) }
     }
   }
 

@@ -1,6 +1,6 @@
-// Why a slot stays blocked, in words for the operator.
+// Why a slot stays blocked, or its alternates stay as they are, in words for the operator.
 
-import ./names { Slot }
+import ./names { PartNumber, Slot }
 import ./reels { LabelError }
 import ./releases { Mismatch }
 
@@ -62,6 +62,19 @@ pub BlockReason is Shown {
       :answered_for(slot) => "its feeder answered for slot {slot}"
       :unanswered => "the slot was unanswered, so call the roll again"
       :needs_splice_or_load => "the slot still needs a splice or a load"
+    }
+  }
+}
+
+// Why an approval or a withdrawal is refused.
+pub type AlternateError = unknown_slot | main_part(PartNumber) | not_an_alternate(PartNumber)
+
+pub AlternateError is Shown {
+  fn text(self) -> Text {
+    match self {
+      :unknown_slot => "{Refusal.unknown_slot}"
+      :main_part(part) => "{part} is the slot's main part, so it can't be withdrawn"
+      :not_an_alternate(part) => "{part} isn't one of the slot's alternates"
     }
   }
 }

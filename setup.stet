@@ -46,19 +46,6 @@ pub SetupError is Shown {
   }
 }
 
-// Why an approval or a withdrawal is refused.
-pub type AlternateError = unknown_slot | main_part(PartNumber) | not_an_alternate(PartNumber)
-
-pub AlternateError is Shown {
-  fn text(self) -> Text {
-    match self {
-      :unknown_slot => "this job doesn't use that slot"
-      :main_part(part) => "{part} is the slot's main part, so it can't be withdrawn"
-      :not_an_alternate(part) => "{part} isn't one of the slot's alternates"
-    }
-  }
-}
-
 pub fn Setup.new(rows: [SlotSetup]) -> Setup fails SetupError {
   claim succeeds
     == (rows.size > 0 and every i in 0..rows.size {
@@ -122,16 +109,11 @@ internal fn Setup.row_list(self) -> List<SlotSetup> {
   @rows.values()
 }
 
-internal fn Setup.approve(edit self, slot: Slot, part: PartNumber) fails AlternateError {
-  edit row = @rows.get(slot) else fail :unknown_slot
-  if not row.accepts(part) { row.alternates.push(part) }
-}
+// The row keeps its place in the sheet's order.
+internal fn Setup.replace_row(edit self, take row: SlotSetup) {
+  proved require @get(row.slot)?.feeder == row.feeder
 
-internal fn Setup.withdraw(edit self, slot: Slot, part: PartNumber) fails AlternateError {
-  edit row = @rows.get(slot) else fail :unknown_slot
-  if part == row.part { fail :main_part(part) }
-  if not row.alternates.has(part) { fail :not_an_alternate(part) }
-  row.alternates.retain(alternate => alternate != part)
+  @rows[row.slot] = row
 }
 
 // Reads a sheet in CSV, with the columns slot, feeder, part and alternates.

@@ -49,4 +49,4 @@ expect_refused borrow-conflict '' 'kept = job.release(1) else return
 expect_refused private-field '' 'job.accepted.add(1)'
 
 # Only the job may change its setup, since it has to look at the slot's tape too.
-expect_refused not-public '' 'job.setup.withdraw(1, "R10K-B")'
+expect_refused not-public '' 'job.setup.replace_row(job.setup.get(1) else return)'
