@@ -35,6 +35,8 @@ fn main() {
 | `job.roll_call()` | Asks whether each loaded feeder is still in its slot, and reports the slots that end up blocked. |
 | `job.change_over(next)` | Moves the job to a new `Setup`, keeps the slots that needn't change, and calls their roll. |
 | `job.preview(next)` | Lists the slots that a changeover would `keep`, and those to `load` and to `clear`. It changes nothing and asks no feeder. |
+| `job.approve(slot, part)` | Adds the part to the end of the slot's alternates, unless the slot already accepts it. |
+| `job.withdraw(slot, part)` | Takes the part off the slot's alternates. If a reel of it is on the slot's tape, the slot has to be loaded again. |
 | `job.release(slot)` | Lends the slot's `Release`, if it has one. Have your code that lets a slot run take one: you can't make it, copy it, or keep it once the job changes. |
 | `job.is_blocked(slot)`, `job.blocked_slots()`, `job.is_ready()` | Say what's still blocked. |
 | `job.tape(slot)` | Lists the reels that were accepted on the slot's tape. |
@@ -78,6 +80,19 @@ A changeover keeps a slot if it's released or waiting, and the new sheet gives i
 
 None of the three reads or uses up scans, so one that's waiting counts for the next check. And a feeder only says who and where it is, so **a reel that's swapped between two answers of its feeder goes unnoticed.**
 
+## Changing a slot's alternates
+An approval or a withdrawal shows in `job.setup` at once, and later loads and splices go by it. It lasts until a changeover, after which only the new sheet counts. The sheet's file isn't rewritten. Neither asks a feeder or reads scans, and neither releases a slot, so one that a refused splice blocked still needs another splice or a load.
+
+Either may fail with an `AlternateError`, which prints as words for the operator, and then nothing changes.
+
+| The error | When |
+|-|-|
+| `:unknown_slot` | The job doesn't use the slot. |
+| `:main_part(part)` | The part to withdraw is the slot's main part, even if it's listed as an alternate too. |
+| `:not_an_alternate(part)` | The part to withdraw isn't one of the slot's alternates, spelled exactly. |
+
+The slot keeps running, with one exception. **Withdrawing a part that's anywhere on the slot's tape blocks the slot and forgets the tape,** since any reel on it might be the one that's running. Approving the part again doesn't undo that. So look at `job.is_blocked(slot)` after a withdrawal, or at `job.tape(slot)` before it.
+
 ## The demo
 demo/station.stet is a whole station, and demo/feeder_host.py a pretend machine for it.
 
@@ -89,6 +104,8 @@ tmp/station demo/setup.csv tmp/scans --port 7070 --next demo/next.csv
 ```
 
 In another terminal, scan a reel with `echo 'R10K;A1;5000;84' > tmp/scans/1.label`. Then type `load 1` at the station. It also takes `splice 1`, `unload 1`, `roll call`, `preview` and `changeover`. The last two always use the sheet that `--next` names, which is read when the station starts.
+
+`approve 1 R10K-D` and `withdraw 1 R10K-B` answer with the slot's alternates, or with the refusal. The part is the rest of the line, less the white space at its ends.
 
 ## Formats
 - **Names** of parts, feeders and reels are printable ASCII, with no semicolon and no space at either end. They're compared exactly, so case matters. A slot is a whole number from 0.
@@ -117,6 +134,13 @@ Roll calls and changeovers:
 - A report names exactly the slots that had tapes, or in a changeover were kept, and end up blocked. A preview's three lists have exactly the slots that they should.
 - None of the three reads scans. After a check that couldn't read them, the next is refused even if one of the three comes between.
 
+Approvals and withdrawals:
+- An approval succeeds exactly when the job uses the slot. It adds the part to the end of that slot's alternates, or changes nothing if the slot already accepts it.
+- A withdrawal succeeds exactly when the part is one of the slot's alternates and isn't its main part. It takes off every listing of that part, and leaves the others in order.
+- Once a part is withdrawn from a slot, none of it is on that slot's tape, and no load or splice accepts it there. Only an approval of that part for that slot, or a changeover, can allow it again.
+- Neither releases a blocked slot or changes another slot, and one that's refused changes nothing. The slot itself stays released, waiting or blocked, with the same tape, unless the withdrawn part was on that tape. Then it's blocked, and the tape is forgotten.
+- Neither asks a feeder or reads scans. After a check that couldn't read them, the next is refused even if one of the two comes between.
+
 Names:
 - A release has the part, the reel id and the quantity that its label spells, with the names byte for byte. Every well-formed label is read, and `reel.label()` prints one that reads back.
 - A label or a reply with wrong check digits is refused, and misreading any one character of a good one as another makes its digits wrong.
@@ -131,6 +155,7 @@ The proofs stop at the ports. They take the word of whatever provides `FeederHos
 ## What's only tested
 - Which reason a refusal gives, and which slot it names. It's compared with a model.
 - Which slots a roll call asks about, in what order, and when it stops, the reasons in its report, and the order of a report and of a preview's lists. These are compared with the same model.
+- Which error a refused approval or withdrawal gives, and that the slots stay in the sheet's order. These are compared with the model too.
 - That a good sheet is accepted, and which bad ones are refused. The reader is compared with a plain one.
 - That `TcpHost` gets a good reply through, says that a slot is empty only when the host does, and gives up on a bad one.
 - That `DropFolder` finds every new scan, knows a used one that's renamed, and notices when another folder has stood in for its own, even during a check. So the rule that a scan counts for one check only is partly proved and partly tested. Both providers run under simulated faults, and against a real socket and folder.
