@@ -115,38 +115,43 @@ In another terminal, scan a reel with `echo 'R10K;A1;5000;84' > tmp/scans/1.labe
 - **The protocol** is one question and one reply for each TCP connection. Each is a line of at most 1,024 bytes, with check digits as on a label. `WHO;7;21` asks about slot 7. The reply is the feeder's id and the slot that it says it's in, as in `FEEDER;F-100;7;54`, or `EMPTY;55`.
 
 ## What's proved
+A *check* is a load or a splice. A *tape* is the job's record of the reels that it accepted in a slot, so a forgotten tape doesn't mean that the reels have left the feeder. A late reply counts as no answer from the slot that was asked about, but it still shows that another slot's feeder has moved.
+
 Checks:
-- A load or a splice releases a slot only if the feeder that just answered is the setup's, says that it's in that slot, and the label that was just scanned spells an acceptable part.
-- Each scan behind such a release was dated within 60 seconds of the station's clock, read after the feeder had answered.
+- A load or a splice releases a slot only if the setup's feeder has just answered that it's in that slot, and the scanner has just given a label that spells an acceptable part.
+- The scanner dated each of that check's scans within 60 seconds of the station's clock, which is read again after the feeder has answered.
 - A part is acceptable exactly when it's the slot's part or one of its alternates. No other part is ever accepted onto a tape, and nor is an empty reel.
 - A splice is accepted only on a loaded slot, and only for a reel that isn't on that tape already. A refused splice forgets the tape exactly when the host said that the right feeder isn't in the slot.
 - No reel id is ever on two tapes of a job, and a released slot's reel is the last on its tape.
 - A load or a splice that meets those rules goes through, as long as the scanner and the host answer, the waiting scans are all the same label and stay within their minute, and the check before it could read its scans.
-- Each check asks for the scans exactly once. If it doesn't get them, the job's next check is refused.
+- Each check asks for the scans exactly once. If it doesn't get them, the job's next check is refused, whatever other calls come between.
 - Every slot starts blocked. A load or a splice leaves its slot blocked exactly when it fails, and changes no other slot, except as below. A job is ready exactly when none of its slots is blocked.
-- If the host names a slot's feeder when it's asked about another slot, the first slot is blocked and its tape is forgotten. No setup gives a feeder two slots.
+- If the host names a slot's feeder when it's asked about another slot, the feeder's own slot is blocked and its tape is forgotten. No setup gives a feeder two slots.
 
 Roll calls and changeovers:
 - After either, a slot is released only if its own feeder answered from that slot during it, its last load or splice was accepted, and its tape has been kept since.
 - A roll call forgets a tape exactly when a reply says that the slot is empty, that its feeder or that feeder's slot is wrong, or that its feeder is elsewhere. Otherwise a released or waiting slot is released if its feeder was heard, and waits if it wasn't.
-- If the host answers every question, the feeder of every slot that still has a tape was heard.
+- If the host answers every question, no slot is skipped: each one that keeps its tape has had its feeder heard.
 - A changeover keeps exactly the released or waiting slots whose feeder is the same and whose reels the new sheet all accepts, and treats them as a roll call does under the new sheet. Afterward no tape holds a part that the new sheet doesn't accept for that slot.
 - A report names exactly the slots that had tapes, or in a changeover were kept, and end up blocked. A preview's three lists have exactly the slots that they should.
-- None of the three reads scans. After a check that couldn't read them, the next is refused even if one of the three comes between.
+- A roll call, a changeover or a preview reads no scans.
 
 Approvals and withdrawals:
 - An approval succeeds exactly when the job uses the slot. It adds the part to the end of that slot's alternates, or changes nothing if the slot already accepts it.
 - A withdrawal succeeds exactly when the part is one of the slot's alternates and isn't its main part. It takes off every listing of that part, and leaves the others in order.
 - Once a part is withdrawn from a slot, none of it is on that slot's tape, and no load or splice accepts it there. Only an approval of that part for that slot, or a changeover, can allow it again.
 - Neither releases a blocked slot or changes another slot, and one that's refused changes nothing. The slot itself stays released, waiting or blocked, with the same tape, unless the withdrawn part was on that tape. Then it's blocked, and the tape is forgotten.
-- Neither asks a feeder or reads scans. After a check that couldn't read them, the next is refused even if one of the two comes between.
+- Neither asks a feeder or reads scans.
 
-Names:
+Reading labels, replies, sheets and scans:
 - A release has the part, the reel id and the quantity that its label spells, with the names byte for byte. Every well-formed label is read, and `reel.label()` prints one that reads back.
 - A label or a reply with wrong check digits is refused, and misreading any one character of a good one as another makes its digits wrong.
 - `TcpHost` asks about the slot that it's given, and reports a feeder only with the id and the slot that the first line of its reply spells.
 - If a sheet is accepted, the setup has each of its rows that isn't blank, and no others. Each has the slot, the feeder, the part and the alternates that stand under those headings, less the white space around them.
-- `DropFolder` gives only what it has just read from a file, less the line ending, with the time when that file was written. It reads no file under a name that was listed when it was opened or by an earlier check, and none at all in the check after one that couldn't list the folder.
+- `DropFolder` gives only what it has just read from a file, less the line ending, with the time that the folder has for that name. For an ordinary file, that's when it was last written.
+- It never reads a name that was there when it was opened, or that an earlier check listed. It reads nothing in the check after one that couldn't list the folder.
+
+**It's only partly proved that a scan is under a minute old, and counts for one check.** The claims on `DropFolder` are about names, and an old scan can come back under a new one. REVIEWS.md has two ways in which it then releases a slot: through a symbolic link, which has its own time, and by a rename of a file that was still being written during its check.
 
 No index, sum or conversion in the package's own code can panic.
 
@@ -158,5 +163,5 @@ The proofs stop at the ports. They take the word of whatever provides `FeederHos
 - Which error a refused approval or withdrawal gives, and that the slots stay in the sheet's order. These are compared with the model too.
 - That a good sheet is accepted, and which bad ones are refused. The reader is compared with a plain one.
 - That `TcpHost` gets a good reply through, says that a slot is empty only when the host does, and gives up on a bad one.
-- That `DropFolder` finds every new scan, knows a used one that's renamed, and notices when another folder has stood in for its own, even during a check. So the rule that a scan counts for one check only is partly proved and partly tested. Both providers run under simulated faults, and against a real socket and folder.
+- That `DropFolder` finds every new scan, knows a used one that's renamed, and notices when another folder has stood in for its own, even during a check. Both providers run under simulated faults, and against a real socket and folder.
 - That the compiler refuses a station that tries to make, copy or keep a release, and that `stet add` warns of no guard. That last test is slow/importers.sh, which is run by hand.
