@@ -41,3 +41,32 @@ These follow the documents, or the documents are silent. I saw each, and each co
 - **An "empty" that comes after 5 seconds is lost.** The slot keeps its tape, and once the feeder is back a roll call releases it with no scan, whatever reel it now holds.
 - **Three dead feeders in a row block all the slots after them.** With slots 1 to 3 garbled and 4 to 6 sound, every roll call leaves all six blocked.
 - **A sheet can lose a row unnoticed.** A ditto mark (`"`) in a notes column on two rows is valid CSV for one cell, so the second row vanishes, and the job is ready without that slot. A sheet that's cut short at `R10K-B;R1` has R1 as an alternate.
+
+## 2027-01-07, a second review, at 8883024
+I looked where the first didn't. Its bugs and gaps aren't repeated here, and the code hasn't changed since.
+- **The demo station:** a drop folder that's deleted, restored, moved to another disk or shared; a host that drips, floods, resets or never takes the call; replies and scans on either side of their time limits; and sheets in other encodings and with stray quotes. With 300,000 old scans a check takes 0.2 s, and a tape of 20,000 reels is spliced in 17 s.
+- **A new importer, with the real providers:** 12,000 loads and 1,000 roll calls and changeovers, with a cancel or a deadline at a random moment. No scan passed a later check, and no roll call lost a tape. README.md's sample program works. Of 21 more tries at making, copying or keeping a release, or editing a job's setup, 19 don't compile, and the other two only declare a port.
+
+### Bugs
+Both use the first review's sheet, and a host with each feeder in its own slot.
+
+**1. An old or leftover scan releases a slot after the drop folder is deleted and made again.** Each input did this 10 times in 10 with the folder on ext4. The first never did on tmpfs.
+- Input: with the station running, `echo 'R10K;A1;5000;84' > scans/1.label`, and date that file an hour back. Restore the folder by `cp -r scans backup; rm -r scans; cp -r backup scans`, and type `load 1`.
+- Right answer: `slot 1 blocked: scan the reel's label first`. NOTES.md says that the first check is refused after another folder has taken the drop folder's place, and rule 8 forbids so old a scan. With `mv scans backup; cp -r backup scans`, it is refused.
+- It did: `slot 1 released: R10K from A1 on F-1`.
+- A fresh scan also outlives its check, against rule 7. Scan A1, move the folder to another disk with `mv`, run `mkdir scans`, and type `load 1`, which finds no scan. Run `rmdir scans`, move the folder back, and type `load 2` with no new scan. It answers `slot 2 released: R10K from A1 on F-2`. If the folder is only moved within its disk, as in test/station.py, that's refused.
+
+**2. A late reply doesn't block the slot whose feeder it names, though README.md says that it does.**
+- Input: load slots 1 to 3, and type `roll call`. When the host is asked about slot 2, it sends `FEEDER;F-1;2;62` after 5.1 seconds.
+- Right answer: slot 1 is blocked and its tape is forgotten. Under "What's proved", README.md says that a late reply "still shows that another slot's feeder has moved", and rule 10 has no exception for one.
+- It did: `slot 2 blocked: the slot was unanswered, so call the roll again` and `waiting for [2]`, with slot 1 still released. A `load 2` that gets this reply leaves slot 1 released too, and blocks it if the reply takes 4.9 seconds.
+- NOTES.md promises this only for a reply that "arrives just as the check times out". If that's all that the owner wants, it's README.md and rule 10 that are wrong.
+
+### Gaps for the owner to decide
+- **Typing `load` for `splice` hides the running reel from a withdrawal.** Load A1 and splice on B1 of R10K-B. Then splice on C1 of R10K, but type `load 1`. That's accepted without a word, and the tape is just C1. Withdrawing R10K-B now leaves the job `ready to run`, and so does a changeover to a sheet without it. B1's label also releases slot 2.
+- **A preview's `clear` misses a reel that's still on the machine.** After a refused `load 3`, a preview of a sheet that has only slot 1 says `clear [2]`, though nothing was taken out of slot 3.
+- **Two stations on one drop folder each use every scan.** One scan of A1 released slot 1 at one station and slot 2 at the other. README.md doesn't say that each needs its own folder.
+- **Touching a scan makes it new.** After `touch scans/*.label`, a scan that had waited an hour releases a slot. So does one that was already refused as too old, if it's renamed too.
+- **A new scan can be taken for a used one where file times are in whole seconds.** I set such times by hand. If a used scan is removed, and the next has the same size and second, it's ignored. With a wrong reel's scan ignored in that way, and a good one beside it, the slot is released.
+- **Stray files beside the scans count or not by their names alone.** A wrong reel's scan in 2.LABEL is ignored, so a good one beside it releases the slot. A `._1.label`, such as a Mac leaves on a share, gets the check refused for "different labels".
+- **Some sheets that have only one meaning are refused for a column that's meant to be ignored.** A note of `7" reel` without quotes around it does that. So does `10µF` in Windows-1252, in the demo, which reads its sheet as README.md's sample does.
