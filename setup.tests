@@ -61,6 +61,43 @@ test "a sheet's errors say where to look" {
   panic("the sheet was accepted")
 }
 
+fn expect_refusal(sheet: Str, words: Str) {
+  _ = Setup.parse(sheet) catch e {
+    expect e is :unreadable(_) and "{e}".contains(words)
+    return
+  }
+
+  panic("the sheet was accepted")
+}
+
+const header_with_notes = "slot,feeder,part,alternates,note\n"
+
+test "ditto marks on two rows get the sheet refused, unless they're quoted" {
+  ending = each("\n", "\r\n")
+  sheet = "{header_with_notes}1,F-1,R10K,,dry pack\n2,F-2,R10K,,\"\n3,F-3,C100N,,\"\n".replace(
+    "\n",
+    ending,
+  )
+  expect_refusal(sheet, "line 3")
+
+  quoted = sheet.replace("\"", `""""`).replace("dry pack", `"7"" reel, dry"`)
+  expect Setup.parse(quoted).slots() == [1, 2, 3]
+}
+
+test "a line break in any cell gets the sheet refused, for the line where its row begins" {
+  (sheet, line) = each(
+    ("{header_with_notes}1,F-1,A,,\"dry\npack\"\n2,F-2,B,,\n", 2),
+    ("{header}1,F-1,A,\"B;\nC\"\n", 2),
+    ("slot,feeder,part,alternates,\"the\nnote\"\n1,F-1,A,,\n", 1),
+    ("slot,feeder,part,\"alter\nnates\"\n1,F-1,A,\n", 1),
+    ("{header_with_notes}\n1,F-1,A,,\"dry\rpack\"\n", 3),
+    // The next row's quote ends the cell that the ditto mark began, and then isn't good CSV.
+    ("{header_with_notes}1,F-1,A,,\"\n2,F-2,B,,\"dry\"\n", 2),
+  )
+
+  expect_refusal(sheet, "the row that begins on line {line} has a line break inside a cell")
+}
+
 test "only the part and its alternates are acceptable, spelled exactly" {
   row = SlotSetup { slot: 1, feeder: "F-1", part: "R10K", alternates: ["R10K-B", "R10K-C"] }
   expect row.accepts(each<PartNumber>("R10K", "R10K-B", "R10K-C"))
