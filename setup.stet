@@ -133,6 +133,9 @@ pub fn Setup.parse(sheet: Str) -> Setup fails SetupError {
     }
   }
 
+  // Nor can a row be hidden inside another's cell.
+  claim if succeeds { sheets.has_one_line_rows(sheet) }
+
   rows = sheets.read_rows(sheet) catch csv.ParseError(e) { fail :unreadable("{e}") }
   Setup.new(rows)
 }

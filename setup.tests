@@ -98,6 +98,39 @@ test "a line break in any cell gets the sheet refused, for the line where its ro
   expect_refusal(sheet, "the row that begins on line {line} has a line break inside a cell")
 }
 
+table Note    | cell: Str    | is_whole: Bool {
+  empty       | ""           | true
+  plain       | "dry"        | true
+  quoted      | `"7"", dry"` | true
+  ditto       | `"`          | false
+  opens_quote | `"dry`       | false
+  ends_quote  | `reel 7"`    | false
+}
+
+// This counts lines, so that it doesn't take the csv library's word for where a row ends.
+test "each line below an accepted sheet's headings is blank, or is one of the job's slots" (
+  heading: Note,
+  notes: List<Note?>,
+  has_crlf: Bool,
+) {
+  var lines: List<Text> = ["slot,feeder,part,alternates,{heading.cell}"], slots = List<Slot>()
+  for slot, entry in notes {
+    if entry is some(note) {
+      lines.push("{slot},F-{slot},R10K,,{note.cell}")
+      slots.push(slot)
+    } else {
+      lines.push("")
+    }
+  }
+
+  setup = Setup.parse(lines.join(if has_crlf { "\r\n" } else { "\n" })) catch _ {
+    expect slots.is_empty() or not heading.is_whole or notes.any(note => note?.is_whole == false)
+    return
+  }
+
+  expect setup.slots() == slots
+}
+
 test "only the part and its alternates are acceptable, spelled exactly" {
   row = SlotSetup { slot: 1, feeder: "F-1", part: "R10K", alternates: ["R10K-B", "R10K-C"] }
   expect row.accepts(each<PartNumber>("R10K", "R10K-B", "R10K-C"))

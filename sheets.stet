@@ -125,6 +125,15 @@ pub spec fn rows_in(sheet: [u8]) -> List<List<List<u8>>> {
   if table.size == 0 { [] } else { table[1..].filter(is_filled) }
 }
 
+// No cell has a line break, even among the headings or in a column that's ignored.
+pub spec fn has_one_line_rows(sheet: [u8]) -> Bool {
+  every cells in cells_in(sheet) { is_one_line(cells) }
+}
+
+spec fn is_one_line(cells: [List<u8>]) -> Bool {
+  every cell in cells { not cell.has('\n') and not cell.has('\r') }
+}
+
 spec fn bytes_of(cells: [Text]) -> List<List<u8>> { cells.map(cell => cell.bytes) }
 
 spec fn is_filled(cells: [List<u8>]) -> Bool { cells.any(cell => cell.size > 0) }
