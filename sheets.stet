@@ -14,10 +14,11 @@ data Columns { slot: Size, feeder: Size, part: Size, alternates: Size }
 
 internal fn read_rows(sheet: Str) -> List<SlotSetup> fails SetupError | csv.ParseError {
   claim if succeeds { spells_rows(headings_in(sheet), rows_in(sheet), result) }
+  claim if succeeds { has_one_line_rows(sheet) }
 
   // `csv.named_reader` would refuse a heading that's repeated, even one that doesn't matter here.
   var reader = csv.reader(sheet, ','), rows = List<SlotSetup>()
-  if not reader.next() { fail SetupError.unreadable("it's empty") }
+  if not next_row(edit reader) { fail SetupError.unreadable("it's empty") }
   headings = copy reader.row
   columns = Columns {
     slot: find_column(headings, "slot"),
@@ -29,10 +30,11 @@ internal fn read_rows(sheet: Str) -> List<SlotSetup> fails SetupError | csv.Pars
   spec table = cells_in(sheet)
   prove bytes_of(headings) == table[0]
   spec var done = 1
-  while reader.next() {
+  while next_row(edit reader) {
     invariant 1 <= done <= table.size
     invariant csv.table_of(reader.remaining(), ',') == table[done..]
     invariant spells_rows(table[0], table[1..done].filter(is_filled), rows)
+    invariant every at in 0..done { is_one_line(table[at]) }
 
     prove bytes_of(reader.row) == table[done]
     spec done += 1
@@ -49,6 +51,22 @@ internal fn read_rows(sheet: Str) -> List<SlotSetup> fails SetupError | csv.Pars
   }
 
   rows
+}
+
+// Moves to the next row, if there is one. A row has to be one line, since a note of two lines can't
+// be told from two stray quotes that have swallowed the rows between them.
+fn next_row(edit reader: csv.Reader) -> Bool fails SetupError | csv.ParseError {
+  has_row = reader.next() catch error {
+    if error.line > reader.line { fail broken_row(reader.line) }
+    fail error
+  }
+
+  if reader.row.any(cell => cell.has('\n') or cell.has('\r')) { fail broken_row(reader.line) }
+  has_row
+}
+
+fn broken_row(line: Int) -> SetupError {
+  :unreadable("the row that begins on line {line} has a line break inside a cell")
 }
 
 fn find_column(headings: [Text], name: Str) -> Size fails SetupError {

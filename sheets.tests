@@ -3,7 +3,12 @@
 data PlainRow { slot: Slot, feeder: FeederId, part: PartNumber, alternates: Text }
 PlainRow is csv.Csv
 
+fn has_line_break(cell: Str) -> Bool { cell.contains("\n") or cell.contains("\r") }
+
 fn read_plainly(sheet: Str) -> List<SlotSetup>? {
+  table = csv.rows(sheet, ',') catch _ { return none }
+  if table.any(cells => cells.any(cell => has_line_break(cell))) { return none }
+
   options = csv.RecordOptions { trim_cells: true }
   var rows = List<SlotSetup>()
   for row in (csv.decode<PlainRow>(sheet, ',', options) catch _ { return none }) {
@@ -112,7 +117,9 @@ fn OwnHeading.text(self) -> Str {
   }
 }
 
-test "no columns of a sheet's own change how it's read" (extras: List<(Size, OwnHeading, Text)>) {
+test "a sheet's own columns change nothing, unless they break a line" (
+  extras: List<(Size, OwnHeading, Text)>,
+) {
   var headings: List<Text> = ["slot", "feeder", "part", "alternates"]
   var cells: List<Text> = ["1", "F-1", "R10K", "A;B"]
   for (position, heading, cell) in extras {
@@ -121,6 +128,12 @@ test "no columns of a sheet's own change how it's read" (extras: List<(Size, Own
     cells.insert(at, "\"{cell.replace("\"", "\"\"")}\"")
   }
 
-  expect read_rows("{headings.join(",")}\n{cells.join(",")}\n")
+  var row = cells.join(",")
+  if has_line_break(row) {
+    expect read_rows("{headings.join(",")}\n{row}\n") fails SetupError.unreadable(_)
+    row = row.replace("\n", " ").replace("\r", " ")
+  }
+
+  expect read_rows("{headings.join(",")}\n{row}\n")
     == [SlotSetup { slot: 1, feeder: "F-1", part: "R10K", alternates: ["A", "B"] }]
 }
