@@ -98,6 +98,12 @@ test "a line break in any cell gets the sheet refused, for the line where its ro
   expect_refusal(sheet, "the row that begins on line {line} has a line break inside a cell")
 }
 
+test "a blank row is skipped, however many cells it has" {
+  expect Setup.parse("{header},,\n1,F-1,A,\n,,,,\n2,F-2,B,\n").slots() == [1, 2]
+  expect Setup.parse("{header},,\n,,,,\n") fails :no_slots
+  expect_refusal("{header},,\n1,F-1,A,\n,,,,\n2,F-2,B\n", "line 5 doesn't have one cell for each")
+}
+
 table Note    | cell: Str    | is_whole: Bool {
   empty       | ""           | true
   plain       | "dry"        | true
