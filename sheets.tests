@@ -106,6 +106,20 @@ test "any names are read as the plain reader reads them" (rows: List<(Slot, Text
   }
 }
 
+// A blank row has a Bool for each cell, which says whether that's written as "" or as nothing.
+test "no blank rows below the headings change how a sheet is read" (
+  blanks: List<(Size, List<Bool>)>,
+) {
+  var lines: List<Text> = ["1,F-1,R10K,A;B", "2,F-2,C100N,"]
+  without_blanks = read_rows(header + lines.join("\n"))
+  for (position, cells) in blanks {
+    row = cells.map(is_quoted => if is_quoted { `""` } else { "" }).join(",")
+    lines.insert(position % (lines.size + 1), row)
+  }
+
+  expect read_rows(header + lines.join("\n")) == without_blanks
+}
+
 type OwnHeading = blank | note | padded_note | near_miss
 
 fn OwnHeading.text(self) -> Str {
