@@ -39,13 +39,14 @@ internal fn read_rows(sheet: Str) -> List<SlotSetup> fails SetupError | csv.Pars
     prove bytes_of(reader.row) == table[done]
     spec done += 1
 
+    // This is how a spreadsheet saves a blank row.
+    if reader.row.all(cell => cell.is_empty()) { continue }
+
     // A comma too many or too few would put a cell under the wrong heading.
     if reader.row.size != headings.size {
       fail SetupError.unreadable("line {reader.line} doesn't have one cell for each heading")
     }
 
-    // This is how a spreadsheet saves a blank row.
-    if reader.row.all(cell => cell.is_empty()) { continue }
     rows.push(read_row(reader.row, columns, reader.line))
     prove spells_row(table[0], table[done - 1], rows[rows.size - 1])
   }

@@ -9,9 +9,14 @@ fn read_plainly(sheet: Str) -> List<SlotSetup>? {
   table = csv.rows(sheet, ',') catch _ { return none }
   if table.any(cells => cells.any(cell => has_line_break(cell))) { return none }
 
+  var filled = csv.Writer.for_programs(',')
+  for at, cells in table {
+    if at == 0 or cells.join("") != "" { filled.write_row(cells) }
+  }
+
   options = csv.RecordOptions { trim_cells: true }
   var rows = List<SlotSetup>()
-  for row in (csv.decode<PlainRow>(sheet, ',', options) catch _ { return none }) {
+  for row in (csv.decode<PlainRow>(filled.take_text(), ',', options) catch _ { return none }) {
     var alternates = List<PartNumber>()
     for item in row.alternates.split(';') {
       if not item.is_blank() { alternates.push(try PartNumber.of(item.trim())) }
