@@ -81,6 +81,25 @@ test "a scan that's renamed isn't new" {
   expect take_from(edit folder) == []
 }
 
+fn link(name: Str, target: Str) {
+  file_details.make_symlink_below(io.Folder.open_to_edit("scans"), name, target)
+}
+
+test "a symbolic link fails one check, whatever it points to" {
+  drop("old.label", "old")
+  drop("unseen.tmp", "unseen")
+  var folder = open_folder()
+  drop("used.label", "used")
+  expect take_from(edit folder) == ["used"]
+
+  link("1.label", each("old.label", "used.label", "unseen.tmp", "missing", "1.label"))
+  expect (with Scanner = edit folder { Scanner.take_scans() })
+    == :failed(io.Error { path: "1.label", reason: :link })
+
+  drop("2.label", "new")
+  expect take_from(edit folder) == ["new"]
+}
+
 test "a file that's too large fails one check, and uses up the scans beside it" {
   drop("0.label", "old")
   var folder = open_folder()

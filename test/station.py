@@ -14,7 +14,11 @@ sys.dont_write_bytecode = True
 sys.path.insert(0, "demo")
 from feeder_host import line_of, serve
 
-scan_numbers = itertools.count()
+# Tests name their own files 1.label and 2.label.
+scan_numbers = itertools.count(10)
+
+A1, B1, C1 = "R10K;A1;5000;84", "R10K-B;B1;5000;47", "R10K;C1;5000;42"
+NOT_SCANNED = "scan the reel's label first"
 
 
 class Station:
@@ -49,11 +53,23 @@ class Station:
         return self.process.wait(30)
 
 
-def scan(scans, label, age=0):
-    path = scans / f"{next(scan_numbers)}.label"
+def scan(scans, label, age=0, name=None):
+    path = scans / (name or f"{next(scan_numbers)}.label")
     path.write_text(label)
     if age:
         os.utime(path, (time.time() - age,) * 2)
+    return path
+
+
+def new_drop_folder(folder):
+    return pathlib.Path(tempfile.mkdtemp(dir=folder))
+
+
+def twin_station(program, scans, feeders=None):
+    """Both slots take the same parts, so a scan that's left from one would release the other."""
+    sheet = scans.parent / "sheet.csv"
+    sheet.write_text("slot,feeder,part,alternates\n1,F-1,R10K,R10K-B\n2,F-2,R10K,R10K-B\n")
+    return Station(program, sheet, scans, feeders or {"1": "F-1", "2": "F-2"})
 
 
 def run_a_shift(program, scans):
@@ -132,6 +148,29 @@ def tidy_the_folder(program, scans):
         # The next scan has the same size and may get the same inode, so only its time is new.
         done.unlink()
         time.sleep(0.05)
+    assert station.finish() == 1
+
+
+def link_to_an_old_scan(program, folder):
+    scans = new_drop_folder(folder)
+    scan(scans, A1, age=3600, name="1.label")
+    station = twin_station(program, scans)
+    (scans / "2.label").symlink_to("1.label")
+    station.expect(None, "load 1", "slot 1 blocked: the scans can't be read: \"2.label\"")
+    station.expect(A1, "load 1", f"slot 1 blocked: {NOT_SCANNED}")
+    station.expect(A1, "load 1", "slot 1 released: R10K from A1")
+    assert station.finish() == 1
+
+
+def link_to_a_used_scan(program, folder):
+    scans = folder / "link"
+    scans.symlink_to(new_drop_folder(folder))
+    station = twin_station(program, scans)
+    used = scan(scans, A1)
+    station.expect(None, "load 1", "slot 1 released: R10K from A1")
+    station.expect(None, "unload 1", "slot 1 blocked")
+    (scans / "latest.label").symlink_to(used.name)
+    station.expect(None, "load 2", "slot 2 blocked: the scans can't be read: \"latest.label\"")
     assert station.finish() == 1
 
 
@@ -231,6 +270,6 @@ def set_up_a_large_machine(program, scans):
 with tempfile.TemporaryDirectory() as folder:
     program = f"{folder}/station"
     subprocess.run(["stet", "build", "demo/station.stet", "-o", program], check=True)
-    for check in (run_a_shift, lose_the_folder, tidy_the_folder, change_jobs,
-                  change_alternates, set_up_a_large_machine):
+    for check in (run_a_shift, lose_the_folder, tidy_the_folder, link_to_an_old_scan,
+                  link_to_a_used_scan, change_jobs, change_alternates, set_up_a_large_machine):
         check(program, pathlib.Path(tempfile.mkdtemp(dir=folder)))
