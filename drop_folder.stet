@@ -132,14 +132,14 @@ fn is_same_folder(a: io.Stat?, b: io.Stat?) -> Bool {
   a is some(first) and b is some(second) and first.is_same_file(second)
 }
 
-// One of the folder's files was written at this time, and held this label with nothing else but its
-// line ending. That's spelled out again here, so that a slip in `line_ending` can't change the
-// claim too.
+// One of the folder's ordinary files was written at this time, and held this label with nothing
+// else but its line ending. That's spelled out again here, so that a slip in `line_ending` can't
+// change the claim too.
 spec fn was_read(scan: Scan) -> Bool {
   any grants.Readable.read(_, name) returned contents {
     scan.label == contents.trim_chars(ascii_set("\r\n"))
       and any grants.Readable.stat(_, dated) returned some(stat) {
-        dated == name and scan.time == stat.modified.moment()
+        dated == name and stat.kind is :file and scan.time == stat.modified.moment()
       }
   }
 }

@@ -100,6 +100,23 @@ test "a symbolic link fails one check, whatever it points to" {
   expect take_from(edit folder) == ["new"]
 }
 
+test "whenever an old scan or a link to it takes a new scan's name, it's never given" {
+  drop("0.label", "old")
+  link("link.tmp", "0.label")
+  var folder = open_folder()
+  drop("1.label", "new")
+  intruder = each("link.tmp", "0.label")
+  (given, _) = simulate(
+    only: [:slow],
+    () => tasks.all(
+      () => take_from(edit folder),
+      () => io.rename("scans/{intruder}", "scans/1.label"),
+    ),
+  )
+
+  expect given is none or given == [] or given == ["new"]
+}
+
 test "a file that's too large fails one check, and uses up the scans beside it" {
   drop("0.label", "old")
   var folder = open_folder()
@@ -228,6 +245,8 @@ type Step =
   | remove(Size)
   | put_away(Size)
   | put_back
+  | hard_link(Size)
+  | symbolic_link(Size)
 
 // Each is the same size and is made at the same time, so only being another file sets it apart.
 fn label_for(step_number: Int) -> Text { step_number.zero_pad(6) }
@@ -236,12 +255,13 @@ fn pick_from(edit paths: List<Text>, position: Size) -> Text? {
   if paths.is_empty() { none } else { paths.remove(position % paths.size) }
 }
 
-test "a check gives just the scans since the last, however the used ones are tidied" (
+test "a check gives just the scans since the last, whatever is done with the used ones" (
   steps: List<Step>,
 ) {
   io.make_folders("scans/done")
   var folder = open_folder()
   var waiting = List<Int>(), used = List<Text>(), put_away = List<Text>()
+  var has_new_link = false
   for number, step in steps + [:check] {
     name = "{number}.label"
     match step {
@@ -258,11 +278,14 @@ test "a check gives just the scans since the last, however the used ones are tid
         if step is :reopen {
           folder = open_folder()
           put_away.clear()  // The new one has never seen these.
+        } else if has_new_link {
+          expect take_from(edit folder) is none
         } else {
           expect take_from(edit folder)?.sorted() == waiting.map(scan => label_for(scan))
         }
 
         used.extend(replace(edit waiting, []).map(scan => "{scan}.label"))
+        has_new_link = false
       }
       :rename(position) => {
         io.rename("scans/{pick_from(edit used, position) else continue}", "scans/{name}")
@@ -276,6 +299,17 @@ test "a check gives just the scans since the last, however the used ones are tid
       :put_back => {
         io.rename("scans/done/{put_away.pop() else continue}", "scans/{name}")
         used.push(name)
+      }
+      :hard_link(position) => {
+        target = pick_from(edit used, position) else continue
+        file_details.make_hard_link("scans/{target}", "scans/{name}")
+        used.extend([target, name])
+      }
+      :symbolic_link(position) => {
+        target = pick_from(edit used, position) else continue
+        link(name, target)
+        used.push(target)
+        has_new_link = true
       }
     }
   }
