@@ -22,6 +22,7 @@ What should a withdrawal do when a reel of that part is already on the slot's ta
 
 ## Other rules
 - After a check that couldn't read the scans, the next one is refused as if nothing had been scanned, since its scan can't be told from one that was left behind. The operator scans once more. The same goes for the first check after another folder has taken the drop folder's place, as when a share is mounted again.
+- A file that changes or is replaced while a check reads it gets the check refused, as one that can't be read.
 - Of several scans that wait for one check, all have to be the same label. If one of them is too old, that's the reason given, whatever the labels say, and the feeder isn't asked.
 - In a sheet, a slot may be written as `5.0`, but not as `5.000`, which may mean five thousand. A carriage return by itself counts as a line break. Below the headings, a row whose cells are all empty is skipped, however many it has. Every other row needs one cell for each heading.
 - A well-formed reply that arrives just as the check times out or is canceled doesn't pass it, but still blocks the slot whose feeder it names. So does one in a roll call, where the slot that was asked about is unanswered and keeps its tape, whatever the late reply says.

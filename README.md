@@ -111,7 +111,7 @@ In another terminal, scan a reel with `echo 'R10K;A1;5000;84' > tmp/scans/1.labe
 - **Names** of parts, feeders and reels are printable ASCII, with no semicolon and no space at either end. They're compared exactly, so case matters. A slot is a whole number from 0.
 - **A setup sheet** is CSV with the columns `slot`, `feeder`, `part` and `alternates`, the last separated by semicolons. Other columns are ignored. A sheet with no slots, or with a slot, a feeder or one of those columns twice, is refused. **Each row has to be one line.** A sheet with a line break inside any cell is refused, even in a heading or an ignored column, and the refusal names the line where that row begins. So a note can't have two lines, and a ditto mark has to be written `""""`, as a spreadsheet saves it.
 - **A label** is `PART;REEL;QUANTITY;` and two check digits. To work those out, start with 1, and for each byte before them multiply by 10, add the byte, and keep the remainder by 97. `reel.label()` prints one. A character that's lost or added slips through about 1 time in 97, and a leading X always does, so `XR10K` can be read as `R10K`.
-- **The drop folder** gets a file of at most 8 KB for each scan, under a name that ends in `.label` and is never reused. Each check uses up all the new files, and those that were there when the folder was opened don't count. The package removes none. You may remove or rename a used one, since it's also known by its inode, size and time of writing, but a copy counts as a new scan.
+- **The drop folder** gets a file of at most 8 KB for each scan, under a name that ends in `.label` and is never reused. Each check uses up all the new files, and those that were there when the folder was opened don't count. The package removes none. You may remove or rename a used one, since it's also known by its inode, size and time of writing, but a copy counts as a new scan. A symbolic link is never a scan, and a new one that's named like a scan gets the check refused with `:scanner_failed`, as a folder does. The drop folder itself may be reached through a link.
 - **The protocol** is one question and one reply for each TCP connection. Each is a line of at most 1,024 bytes, with check digits as on a label. `WHO;7;21` asks about slot 7. The reply is the feeder's id and the slot that it says it's in, as in `FEEDER;F-100;7;54`, or `EMPTY;55`.
 
 ## What's proved
@@ -148,7 +148,7 @@ Reading labels, replies, sheets and scans:
 - A label or a reply with wrong check digits is refused, and misreading any one character of a good one as another makes its digits wrong.
 - `TcpHost` asks about the slot that it's given, and reports a feeder only with the id and the slot that the first line of its reply spells.
 - If a sheet is accepted, the setup has each of its rows that isn't blank, and no others. Each has the slot, the feeder, the part and the alternates that stand under those headings, less the white space around them. None of its cells has a line break.
-- `DropFolder` gives only what it has just read from a file, less the line ending, with the time that the folder has for that name. For an ordinary file, that's when it was last written.
+- `DropFolder` gives only what it has just read, less the line ending, under a name that the folder says is an ordinary file's, and with the time when that file was last written.
 - It never reads a name that was there when it was opened, or that an earlier check listed. It reads nothing in the check after one that couldn't list the folder.
 
 **It's only partly proved that a scan is under a minute old, and counts for one check.** The claims on `DropFolder` are about names, and an old scan can come back under a new one. REVIEWS.md has two ways in which it then releases a slot: through a symbolic link, which has its own time, and by a rename of a file that was still being written during its check.

@@ -6,6 +6,7 @@ must only panic explicitly
 
 import grants
 import io
+import system
 import ./feeders { Scan, Scanner }
 
 // This is more than any barcode holds. It keeps a stray file from filling the station's memory.
@@ -26,6 +27,9 @@ pub unique type DropFolder {
 // What a rename leaves alone. The inode isn't enough, since a removed file's is given out again,
 // and the device is left out, since a share may get another each time it's mounted.
 data Fingerprint { inode: Int, size: Int, modified: (Int, Int) }
+
+// A file that no earlier check has seen. It has no `stat` if it went away after it was listed.
+data NewFile { name: Text, stat: io.Stat? }
 
 // `folder` is the only place that it can read. The scans that are already there are never used,
 // since they may be of any reel.
@@ -68,22 +72,34 @@ fn DropFolder.read_new_scans(edit self) -> List<Scan> fails io.Error {
 
   // All are used up before any is read, so that one bad file doesn't leave the rest for later.
   listed_before = @last_listed
-  new_names = @use_up_new_scans()
+  new_files = @use_up_new_scans()
 
   // Unless the last check listed this same folder, these may be the scans that were meant for it.
   if not is_same_folder(listed_before, @last_listed) { return [] }
-  new_names.map(name => read_scan(@folder, name))
+  new_files.map(file => read_scan(@folder, file))
 }
 
-fn read_scan(folder: grants.Readable, name: Str) -> Scan fails io.Error {
-  // The time is looked up first, so that a write in between can't make old contents look new.
-  stat = folder.stat(name) else fail io.Error { path: name, reason: :missing }
-  contents = folder.read(name, max_scan_bytes)
+fn read_scan(folder: grants.Readable, file: NewFile) -> Scan fails io.Error {
+  stat = file.stat else fail io.Error { path: file.name, reason: :missing }
+  contents = read_ordinary_file(folder, file.name, stat.kind)
+
+  // Otherwise the contents may be those of a link or a used scan that has taken its name.
+  if folder.stat(file.name) != stat { fail io.Error { path: file.name, reason: :changed } }
   Scan { label: contents.trim_chars(line_ending), time: stat.modified.moment() }
 }
 
-// Returns the names of the scans that no earlier call has seen.
-fn DropFolder.use_up_new_scans(edit self) -> List<Text> fails io.Error {
+// A symbolic link has its own time and inode, so it would make any old scan look new.
+fn read_ordinary_file(folder: grants.Readable, name: Str, kind: system.FileKind) -> List<u8>
+    fails io.Error {
+  match kind {
+    :file => folder.read(name, max_scan_bytes)
+    :link => fail io.Error { path: name, reason: :link }
+    :folder => fail io.Error { path: name, reason: :is_folder }
+    else => fail io.Error { path: name, reason: :not_file }
+  }
+}
+
+fn DropFolder.use_up_new_scans(edit self) -> List<NewFile> fails io.Error {
   @last_listed = none
   folder_before = @folder.stat(".")
   new_names = scan_names(@folder).filter(name => not @used_names.has(name))
@@ -95,23 +111,27 @@ fn DropFolder.use_up_new_scans(edit self) -> List<Text> fails io.Error {
   unseen
 }
 
-// Returns the names whose files haven't been used under another name.
-fn use_up_files(edit used: Set<Fingerprint>, folder: grants.Readable, names: [Text]) -> List<Text>
-    fails io.Error {
+// Returns the files that haven't been used under another name.
+fn use_up_files(
+  edit used: Set<Fingerprint>,
+  folder: grants.Readable,
+  names: [Text],
+) -> List<NewFile> fails io.Error {
   claim if succeeds {
-    every name in result { names.has(name) }
+    every file in result { names.has(file.name) }
   }
 
-  var unseen = List<Text>(), files = List<Fingerprint>()
+  var unseen = List<NewFile>(), files = List<Fingerprint>()
   for name in names {
     // A file that has just gone may have been a new scan, so it's left for reading it to fail.
-    if folder.stat(name) is some(stat) {
+    found = folder.stat(name)
+    if found is some(stat) {
       file = fingerprint_of(stat)
       if used.has(file) { continue }
       files.push(file)
     }
 
-    unseen.push(name)
+    unseen.push(NewFile { name, stat: found })
   }
 
   // They're added last, so that on a disk without inodes one new scan can't hide another.
