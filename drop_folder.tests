@@ -81,6 +81,26 @@ test "a scan that's renamed isn't new" {
   expect take_from(edit folder) == []
 }
 
+fn append(name: Str, contents: Str) { file_details.append("scans/{name}", contents, 0o644) }
+
+test "a scan that was unfinished at a check or the opening is never given once it's renamed" {
+  io.make_folders("scans")
+  var folder = open_folder()
+  (beginning, rest) = each(("", "label\n"), ("lab", "el"), ("label", "\n"), ("label\r", "\n"))
+  drop("1.label", beginning)
+  if each(true, false) { folder = open_folder() } else { _ = take_from(edit folder) }
+
+  append("1.label", rest)
+  io.rename("scans/1.label", "scans/done-1.label")
+
+  // It might be a wrong reel's scan that got the same inode, so one beside it doesn't count either.
+  if each(false, true) { drop("2.label", "beside it") }
+  expect take_from(edit folder) == []
+
+  drop("3.label", "new")
+  expect take_from(edit folder) == ["new"]
+}
+
 fn link(name: Str, target: Str) {
   file_details.make_symlink_below(io.Folder.open_to_edit("scans"), name, target)
 }

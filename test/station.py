@@ -174,6 +174,40 @@ def link_to_a_used_scan(program, folder):
     assert station.finish() == 1
 
 
+def rename_an_unfinished_scan(program, folder):
+    for size, refusal in ((7, "the label's check digits"), (0, "the label's check digits"),
+                          (len(A1), "there's no feeder")):
+        scans = new_drop_folder(folder)
+        station = twin_station(program, scans, {"2": "F-2"} if size == len(A1) else None)
+        unfinished = scan(scans, A1[:size], name="1.label")
+        station.expect(None, "load 1", f"slot 1 blocked: {refusal}")
+        with unfinished.open("a") as file:
+            file.write(A1[size:] + "\n")
+        unfinished.rename(scans / "done-1.label")
+        station.expect(None, "load 2", f"slot 2 blocked: {NOT_SCANNED}")
+        station.expect(C1, "load 2", "slot 2 released: R10K from C1")
+        assert station.finish() == 1
+
+
+def tidy_finished_scans(program, folder):
+    """Each scan that follows a removal is longer than the removed one, and may get its inode."""
+    for ending in ("", "\n", "\r\n"):
+        scans = new_drop_folder(folder)
+        old = scan(scans, line_of("R", "Z", "1").strip() + ending, age=3600)
+        station = twin_station(program, scans)
+        old.unlink()
+        first = scan(scans, A1 + ending)
+        station.expect(None, "load 1", "slot 1 released: R10K from A1")
+        first.unlink()
+        second = scan(scans, B1 + ending)
+        station.expect(None, "splice 1", "slot 1 released: R10K-B from B1")
+        second.rename(scans / "done-2.label")
+        station.expect(C1 + ending, "splice 1", "slot 1 released: R10K from C1")
+        for label in (A1, B1, C1):
+            station.expect(label, "load 2", "slot 2 blocked: that reel is on slot 1's tape")
+        assert station.finish() == 1
+
+
 def change_jobs(program, scans):
     feeders = {"1": "F-100", "2": "F-200"}
     resistor, capacitor = line_of("R10K", "A1", "5000"), line_of("C100N", "B1", "4000")
@@ -271,5 +305,6 @@ with tempfile.TemporaryDirectory() as folder:
     program = f"{folder}/station"
     subprocess.run(["stet", "build", "demo/station.stet", "-o", program], check=True)
     for check in (run_a_shift, lose_the_folder, tidy_the_folder, link_to_an_old_scan,
-                  link_to_a_used_scan, change_jobs, change_alternates, set_up_a_large_machine):
+                  link_to_a_used_scan, rename_an_unfinished_scan, tidy_finished_scans,
+                  change_jobs, change_alternates, set_up_a_large_machine):
         check(program, pathlib.Path(tempfile.mkdtemp(dir=folder)))
