@@ -19,10 +19,13 @@ What should a withdrawal do when a reel of that part is already on the slot's ta
 13. Once a part is withdrawn from a slot, no load or splice accepts it there, until an approval or a new sheet allows it again.
 14. An approval or a withdrawal never releases a blocked slot, and never changes another slot. One that's refused changes nothing.
 15. Each line below an accepted sheet's headings is blank, or is one of the job's slots.
+16. No link or rename lets a scan pass a later check, or pass once it's over 60 seconds old.
 
 ## Other rules
 - After a check that couldn't read the scans, the next one is refused as if nothing had been scanned, since its scan can't be told from one that was left behind. The operator scans once more. The same goes for the first check after another folder has taken the drop folder's place, as when a share is mounted again.
 - A file that changes or is replaced while a check reads it gets the check refused, as one that can't be read.
+- If a new file goes away between being listed and being looked up, that check and the next are refused as not scanned, since it may be back under another name. At the folder's opening, that costs the first check.
+- A scan with no line ending is looked at again by the next check. If it's finished by then, renaming or removing it afterward costs no extra scan.
 - Of several scans that wait for one check, all have to be the same label. If one of them is too old, that's the reason given, whatever the labels say, and the feeder isn't asked.
 - In a sheet, a slot may be written as `5.0`, but not as `5.000`, which may mean five thousand. A carriage return by itself counts as a line break. Below the headings, a row whose cells are all empty is skipped, however many it has. Every other row needs one cell for each heading.
 - A well-formed reply that arrives just as the check times out or is canceled doesn't pass it, but still blocks the slot whose feeder it names. So does one in a roll call, where the slot that was asked about is unanswered and keeps its tape, whatever the late reply says.

@@ -64,6 +64,12 @@ test "a wrong reel leaves its slot blocked" with feeders {
 }
 ```
 
+## Looking after the drop folder
+- **You may remove or rename a finished scan once it's used,** and that costs no extra scan. Besides its name, it's known by its inode, size and time of writing.
+- **A scan that was unfinished at its check stays used.** If it's then finished and renamed, it can't be told from a new file that has the same inode and begins with the same bytes. The check that meets either is refused with `:no_scan`, whatever else is waiting, and the operator scans again. For this, opening a folder reads the scans that are in it, and keeps their contents in memory.
+- **A symbolic link is never a scan,** whatever it points to. A new one that's named like a scan gets the check refused with `:scanner_failed`, as a folder does. The drop folder itself may be reached through a link.
+- A copy counts as a new scan.
+
 ## Roll calls and changeovers
 A roll call goes through the sheet in order, and asks the host once about each slot that still has a tape. It returns a `BlockedSlot { slot, reason }` for each of those that ends up blocked, in the same order.
 
@@ -111,7 +117,7 @@ In another terminal, scan a reel with `echo 'R10K;A1;5000;84' > tmp/scans/1.labe
 - **Names** of parts, feeders and reels are printable ASCII, with no semicolon and no space at either end. They're compared exactly, so case matters. A slot is a whole number from 0.
 - **A setup sheet** is CSV with the columns `slot`, `feeder`, `part` and `alternates`, the last separated by semicolons. Other columns are ignored. A sheet with no slots, or with a slot, a feeder or one of those columns twice, is refused. **Each row has to be one line.** A sheet with a line break inside any cell is refused, even in a heading or an ignored column, and the refusal names the line where that row begins. So a note can't have two lines, and a ditto mark has to be written `""""`, as a spreadsheet saves it.
 - **A label** is `PART;REEL;QUANTITY;` and two check digits. To work those out, start with 1, and for each byte before them multiply by 10, add the byte, and keep the remainder by 97. `reel.label()` prints one. A character that's lost or added slips through about 1 time in 97, and a leading X always does, so `XR10K` can be read as `R10K`.
-- **The drop folder** gets a file of at most 8 KB for each scan, under a name that ends in `.label` and is never reused. Each check uses up all the new files, and those that were there when the folder was opened don't count. The package removes none. You may remove or rename a used one, since it's also known by its inode, size and time of writing, but a copy counts as a new scan. A symbolic link is never a scan, and a new one that's named like a scan gets the check refused with `:scanner_failed`, as a folder does. The drop folder itself may be reached through a link.
+- **The drop folder** gets a file of at most 8 KB for each scan, under a name that ends in `.label` and is never reused. Each check uses up all the new files, and those that were there when the folder was opened don't count. The package removes none.
 - **The protocol** is one question and one reply for each TCP connection. Each is a line of at most 1,024 bytes, with check digits as on a label. `WHO;7;21` asks about slot 7. The reply is the feeder's id and the slot that it says it's in, as in `FEEDER;F-100;7;54`, or `EMPTY;55`.
 
 ## What's proved
@@ -149,9 +155,9 @@ Reading labels, replies, sheets and scans:
 - `TcpHost` asks about the slot that it's given, and reports a feeder only with the id and the slot that the first line of its reply spells.
 - If a sheet is accepted, the setup has each of its rows that isn't blank, and no others. Each has the slot, the feeder, the part and the alternates that stand under those headings, less the white space around them. None of its cells has a line break.
 - `DropFolder` gives only what it has just read, less the line ending, under a name that the folder says is an ordinary file's, and with the time when that file was last written.
-- It never reads a name that was there when it was opened, or that an earlier check listed. It reads nothing in the check after one that couldn't list the folder.
+- It never gives a scan from a name that was there when it was opened, or that an earlier check listed. It gives none in the check after one that couldn't list the folder.
 
-**It's only partly proved that a scan is under a minute old, and counts for one check.** The claims on `DropFolder` are about names, and an old scan can come back under a new one. REVIEWS.md has two ways in which it then releases a slot: through a symbolic link, which has its own time, and by a rename of a file that was still being written during its check.
+**It's only partly proved that a scan is under a minute old, and counts for one check.** The claims on `DropFolder` are about names, and an old scan can come back under a new one. That a hard link or a rename doesn't make it new is only tested.
 
 No index, sum or conversion in the package's own code can panic.
 
@@ -163,5 +169,5 @@ The proofs stop at the ports. They take the word of whatever provides `FeederHos
 - Which error a refused approval or withdrawal gives, and that the slots stay in the sheet's order. These are compared with the model too.
 - That a good sheet is accepted, and which bad ones are refused. The reader is compared with a plain one, and the job's slots with the sheet's lines.
 - That `TcpHost` gets a good reply through, says that a slot is empty only when the host does, and gives up on a bad one.
-- That `DropFolder` finds every new scan, knows a used one that's renamed, and notices when another folder has stood in for its own, even during a check. Both providers run under simulated faults, and against a real socket and folder.
+- That `DropFolder` finds every new scan, knows a used one that's renamed or hard-linked, even if it was unfinished at its check, refuses a link or a used scan that takes a new one's name during a check, and notices when another folder has stood in for its own, even during a check. Both providers run under simulated faults, and against a real socket and folder.
 - That the compiler refuses a station that tries to make, copy or keep a release, and that `stet add` warns of no guard. That last test is slow/importers.sh, which is run by hand.

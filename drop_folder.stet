@@ -13,6 +13,9 @@ import ./feeders { Scan, Scanner }
 const max_scan_bytes = 8192
 const line_ending = ascii_set("\r\n")
 
+// A writer may set a file's size first, and then the rest of it reads as zeros.
+const unwritten = ascii_set("\0")
+
 pub unique type DropFolder {
   folder: grants.Readable,
   // A name is never forgotten, or a folder that looked empty for a moment, as a share does when
@@ -20,6 +23,11 @@ pub unique type DropFolder {
   used_names: Set<Text>,
   // A scan that's renamed, as to mark it as done, is still the same scan.
   used_files: Set<Fingerprint>,
+  // What each used file held, by its inode. One that was unfinished gets another size and time, and
+  // only this tells it from a new scan that has a removed one's inode.
+  beginnings: Map<Int, List<u8>>,
+  // The used names to look at again, since their files weren't found or had no line ending yet.
+  unsettled_names: Set<Text>,
   // The folder that the last check listed, or none if it couldn't tell.
   last_listed: io.Stat?,
 }
@@ -28,8 +36,8 @@ pub unique type DropFolder {
 // and the device is left out, since a share may get another each time it's mounted.
 data Fingerprint { inode: Int, size: Int, modified: (Int, Int) }
 
-// A file that no earlier check has seen. It has no `stat` if it went away after it was listed.
-data NewFile { name: Text, stat: io.Stat? }
+// A file that no check has seen as it is now, and what the last used file with its inode held.
+data NewFile { name: Text, stat: io.Stat, earlier_beginning: List<u8>? }
 
 // `folder` is the only place that it can read. The scans that are already there are never used,
 // since they may be of any reel.
@@ -38,24 +46,31 @@ pub fn DropFolder.open(take folder: grants.Readable) -> DropFolder fails io.Erro
     any scan_names returned names { names.all(name => result.used_names.has(name)) }
   }
 
-  var drop_folder = DropFolder { folder, used_names: Set(), used_files: Set(), last_listed: none }
+  var drop_folder = DropFolder {
+    folder,
+    used_names: Set(),
+    used_files: Set(),
+    beginnings: Map(),
+    unsettled_names: Set(),
+    last_listed: none,
+  }
+
   _ = drop_folder.use_up_new_scans()
   drop_folder
 }
 
 pub DropFolder is Scanner {
   fn take_scans(edit self) -> Scanner.take_scans uses files.read {
-    // No file is read twice, or after a check that couldn't list the folder.
-    claim before grants.Readable.read(_, name) {
-      not (old @used_names).has(name) and old @last_listed is not none
+    // No name gives a scan twice, or after a check that couldn't list the folder.
+    claim if result is :scanned(scans) {
+      every scan in scans {
+        was_read(scan, old @used_names) and old @last_listed is not none
+      }
     }
 
     claim every name in old @used_names { @used_names.has(name) }
     claim every scan_names returned names { names.all(name => @used_names.has(name)) }
     claim @last_listed is none or scan_names returned _
-    claim if result is :scanned(scans) {
-      every scan in scans { was_read(scan) }
-    }
 
     scans = @read_new_scans() catch error {
       return if error.reason is :canceled { :canceled } else { :failed(error) }
@@ -67,25 +82,34 @@ pub DropFolder is Scanner {
 
 fn DropFolder.read_new_scans(edit self) -> List<Scan> fails io.Error {
   claim if succeeds {
-    every scan in result { was_read(scan) }
+    every scan in result { was_read(scan, old @used_names) }
   }
 
-  // All are used up before any is read, so that one bad file doesn't leave the rest for later.
+  // All are used up before any is given, so that one bad file doesn't leave the rest for later.
   listed_before = @last_listed
   new_files = @use_up_new_scans()
 
   // Unless the last check listed this same folder, these may be the scans that were meant for it.
   if not is_same_folder(listed_before, @last_listed) { return [] }
-  new_files.map(file => read_scan(@folder, file))
+  scans = new_files.filter_map(file => read_scan(@folder, file))
+
+  // A file that's in doubt can't just be passed over, since it may be a wrong reel's new scan.
+  if scans.size < new_files.size { [] } else { scans }
 }
 
-fn read_scan(folder: grants.Readable, file: NewFile) -> Scan fails io.Error {
-  stat = file.stat else fail io.Error { path: file.name, reason: :missing }
-  contents = read_ordinary_file(folder, file.name, stat.kind)
+// Returns none if the file may be a used scan that has been written further since.
+fn read_scan(folder: grants.Readable, file: NewFile) -> Scan? fails io.Error {
+  claim if succeeds and result is some(scan) { was_read_from(scan, file.name) }
+
+  contents = read_ordinary_file(folder, file.name, file.stat.kind)
 
   // Otherwise the contents may be those of a link or a used scan that has taken its name.
-  if folder.stat(file.name) != stat { fail io.Error { path: file.name, reason: :changed } }
-  Scan { label: contents.trim_chars(line_ending), time: stat.modified.moment() }
+  if folder.stat(file.name) != file.stat { fail io.Error { path: file.name, reason: :changed } }
+  if file.earlier_beginning is some(beginning) {
+    if contents.size > beginning.size and contents.starts_with(beginning) { return none }
+  }
+
+  Scan { label: contents.trim_chars(line_ending), time: file.stat.modified.moment() }
 }
 
 // A symbolic link has its own time and inode, so it would make any old scan look new.
@@ -100,43 +124,76 @@ fn read_ordinary_file(folder: grants.Readable, name: Str, kind: system.FileKind)
 }
 
 fn DropFolder.use_up_new_scans(edit self) -> List<NewFile> fails io.Error {
-  @last_listed = none
-  folder_before = @folder.stat(".")
-  new_names = scan_names(@folder).filter(name => not @used_names.has(name))
-  @used_names.extend(new_names)
-  unseen = use_up_files(edit @used_files, @folder, new_names)
-
-  // If another folder took its place meanwhile, there's no telling which of the two was listed.
-  if is_same_folder(folder_before, @folder.stat(".")) { @last_listed = folder_before }
-  unseen
-}
-
-// Returns the files that haven't been used under another name.
-fn use_up_files(
-  edit used: Set<Fingerprint>,
-  folder: grants.Readable,
-  names: [Text],
-) -> List<NewFile> fails io.Error {
   claim if succeeds {
-    every file in result { names.has(file.name) }
+    every file in result { not (old @used_names).has(file.name) }
   }
 
-  var unseen = List<NewFile>(), files = List<Fingerprint>()
-  for name in names {
-    // A file that has just gone may have been a new scan, so it's left for reading it to fail.
-    found = folder.stat(name)
-    if found is some(stat) {
-      file = fingerprint_of(stat)
-      if used.has(file) { continue }
-      files.push(file)
-    }
+  @last_listed = none
+  folder_before = @folder.stat(".")
+  names = scan_names(@folder)
+  unsettled = names.filter(name => @unsettled_names.has(name))
+  new_names = names.filter(name => not @used_names.has(name))
+  @used_names.extend(new_names)
+  @unsettled_names.extend(new_names)
 
-    unseen.push(NewFile { name, stat: found })
+  _ = @use_up_files(look_up(@folder, unsettled))
+  found = look_up(@folder, new_names)
+  new_files = @use_up_files(found)
+
+  // A file that has just gone may be back under another name. And if another folder took this one's
+  // place meanwhile, there's no telling which of the two was listed.
+  if found.size == new_names.size and is_same_folder(folder_before, @folder.stat(".")) {
+    @last_listed = folder_before
+  }
+
+  new_files
+}
+
+// Leaves out the names that have gone since they were listed.
+fn look_up(folder: grants.Readable, names: [Text]) -> List<io.Entry> fails io.Error {
+  claim if succeeds {
+    every entry in result { names.has(entry.name) }
+  }
+
+  var entries = List<io.Entry>()
+  for name in names {
+    if folder.stat(name) is some(stat) { entries.push(io.Entry { name, stat }) }
+  }
+
+  entries
+}
+
+// Returns the files that haven't been used just as they are, under any name.
+fn DropFolder.use_up_files(edit self, entries: [io.Entry]) -> List<NewFile> {
+  claim every file in result {
+    any entry in entries { entry.name == file.name }
+  }
+
+  var new_files = List<NewFile>()
+  for entry in entries {
+    @unsettled_names.swap_remove(entry.name)
+    if @used_files.has(fingerprint_of(entry.stat)) { continue }
+
+    earlier_beginning = @beginnings.swap_remove(entry.stat.inode)
+    new_files.push(NewFile { name: entry.name, stat: entry.stat, earlier_beginning })
+    if beginning_of(@folder, entry) is some(beginning) {
+      if not beginning.ends_with("\n") { @unsettled_names.add(entry.name) }
+      @beginnings[entry.stat.inode] = beginning
+    }
   }
 
   // They're added last, so that on a disk without inodes one new scan can't hide another.
-  used.extend(files)
-  unseen
+  for file in new_files { @used_files.add(fingerprint_of(file.stat)) }
+  new_files
+}
+
+// Returns what had been written when the file was looked up, or none if it can't grow into a scan.
+fn beginning_of(folder: grants.Readable, entry: io.Entry) -> List<u8>? {
+  if entry.stat.kind is not :file or not (0 <= entry.stat.size <= max_scan_bytes) { return none }
+
+  // One that can't be read may have begun with anything.
+  contents = folder.read(entry.name, max_scan_bytes) catch _ { return some([]) }
+  contents.first_items(entry.stat.size).trim_end_chars(unwritten)
 }
 
 fn scan_names(folder: grants.Readable) -> List<Text> fails io.Error {
@@ -152,14 +209,20 @@ fn is_same_folder(a: io.Stat?, b: io.Stat?) -> Bool {
   a is some(first) and b is some(second) and first.is_same_file(second)
 }
 
-// One of the folder's ordinary files was written at this time, and held this label with nothing
-// else but its line ending. That's spelled out again here, so that a slip in `line_ending` can't
-// change the claim too.
-spec fn was_read(scan: Scan) -> Bool {
-  any grants.Readable.read(_, name) returned contents {
-    scan.label == contents.trim_chars(ascii_set("\r\n"))
-      and any grants.Readable.stat(_, dated) returned some(stat) {
-        dated == name and stat.kind is :file and scan.time == stat.modified.moment()
-      }
+spec fn was_read(scan: Scan, used_names: Set<Text>) -> Bool {
+  any grants.Readable.read(_, name) returned _ {
+    not used_names.has(name) and was_read_from(scan, name)
   }
+}
+
+// An ordinary file of this name was written at this time, and held this label with nothing else but
+// its line ending. That's spelled out again here, so that a slip in `line_ending` can't change the
+// claim too.
+spec fn was_read_from(scan: Scan, name: Str) -> Bool {
+  (any grants.Readable.read(_, opened) returned contents {
+    opened == name and scan.label == contents.trim_chars(ascii_set("\r\n"))
+  })
+    and any grants.Readable.stat(_, dated) returned some(stat) {
+      dated == name and stat.kind is :file and scan.time == stat.modified.moment()
+    }
 }

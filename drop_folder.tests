@@ -101,6 +101,33 @@ test "a scan that was unfinished at a check or the opening is never given once i
   expect take_from(edit folder) == ["new"]
 }
 
+test "a scan whose size was set before it was written is never given once it's renamed" {
+  io.make_folders("scans")
+  var folder = open_folder()
+  drop("1.label", "lab\0\0\0")
+  _ = take_from(edit folder)
+
+  _ = tasks.sleep(1s)
+  drop("1.label", "label\n")
+  io.rename("scans/1.label", "scans/done-1.label")
+  expect take_from(edit folder) == []
+}
+
+test "a scan that the next check finds finished can be renamed at no cost" {
+  io.make_folders("scans")
+  var folder = open_folder()
+  drop("1.label", each("", "lab"))
+  _ = take_from(edit folder)
+
+  append("1.label", each("el", "el\n"))
+  drop("2.label", "second")
+  expect take_from(edit folder) == ["second"]
+
+  io.rename("scans/1.label", "scans/done-1.label")
+  drop("3.label", "third")
+  expect take_from(edit folder) == ["third"]
+}
+
 fn link(name: Str, target: Str) {
   file_details.make_symlink_below(io.Folder.open_to_edit("scans"), name, target)
 }
@@ -335,11 +362,12 @@ test "a check gives just the scans since the last, whatever is done with the use
   }
 }
 
-test "whatever fails in a check, its scan is never given later under another name" {
+// A call that's lost before it reaches the folder is the job's to notice, in tests/scanning.tests.
+test "whatever the disk does in a check, its scan is never given later under another name" {
   io.make_folders("scans")
   var folder = open_folder()
   drop("1.label", "lab")
-  _ = simulate(() => take_from(edit folder))
+  _ = simulate(() => folder.read_new_scans() catch _ { [] })
   if each(false, true) { append("1.label", "el\n") }
   if each(false, true) { _ = take_from(edit folder) }
 

@@ -86,6 +86,23 @@ test "whatever fails, a slot that wasn't scanned for is never released" {
   }
 }
 
+test "whatever fails in a check, its scan releases no other slot once it's finished and renamed" {
+  var job = twin_job()
+  with Scanner = open_folder() {
+    Fs.write_file("scans/1.label", label_a1)
+    simulate(() => {
+      job.load(1) catch _ {}
+    })
+
+    job.unload(1)
+    if each(false, true) { file_details.append("scans/1.label", "\n", 0o644) }
+    if each(false, true) { expect job.load(2) fails :no_scan }
+
+    io.rename("scans/1.label", "scans/done-1.label")
+    expect job.load(2) fails :no_scan
+  }
+}
+
 test "a check that finds no feeder still uses up its scan" {
   var job = twin_job()
   with Scanner = open_folder() {
