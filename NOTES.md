@@ -1,6 +1,8 @@
 # Notes
 
 ## Open questions about the spec
+Should rule 16 cover a scan that its check can't see? One that's moved out of sight before its check, and back afterward, looks just like a scan that's written under a temporary name. One that's put under a used name could be noticed, but only by looking up every old file at every check, which takes about seven times as long in a large folder. For now either can pass a later check within its minute, once it gets a new name, and README.md gives that limit.
+
 What should a withdrawal do when a reel of that part is already on the slot's tape? The request was to keep running with nothing scanned again, but rule 1 forbids a slot to run a part that its setup doesn't accept, and any reel on a tape might be the one that's running. So for now the withdrawal succeeds, the slot is blocked, and its tape is forgotten, as in a changeover. The slot has to be loaded again, even if that reel was in fact used up.
 
 ## Rules that must always hold
@@ -21,8 +23,10 @@ What should a withdrawal do when a reel of that part is already on the slot's ta
 15. Each line below an accepted sheet's headings is blank, or is one of the job's slots.
 16. No link or rename lets a scan pass a later check, or pass once it's over 60 seconds old.
 
+Rules 7, 8 and 16 hold within the limits that README.md gives for the drop folder: it's opened again after it's remade or restored, no other station uses it, nobody copies or touches a scan, and a scan is there under a new name for its check.
+
 ## Other rules
-- After a check that couldn't read the scans, the next one is refused as if nothing had been scanned, since its scan can't be told from one that was left behind. The operator scans once more. The same goes for the first check after another folder has taken the drop folder's place, as when a share is mounted again.
+- After a check that couldn't read the scans, the next one is refused as if nothing had been scanned, since its scan can't be told from one that was left behind. The operator scans once more. The same goes for the first check after a folder with another device or inode has taken the drop folder's place, as when a share is mounted again, or the folder is moved aside for a copy. One that's deleted and made again may go unnoticed, so whoever remakes or restores it has to open it again.
 - A file that changes or is replaced while a check reads it gets the check refused, as one that can't be read.
 - If a new file goes away between being listed and being looked up, that check and the next are refused as not scanned, since it may be back under another name. At the folder's opening, that costs the first check.
 - A scan with no line ending is looked at again by the next check. If it's finished by then, renaming or removing it afterward costs no extra scan.

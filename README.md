@@ -68,7 +68,10 @@ test "a wrong reel leaves its slot blocked" with feeders {
 - **You may remove or rename a finished scan once it's used,** and that costs no extra scan. Besides its name, it's known by its inode, size and time of writing.
 - **A scan that was unfinished at its check stays used.** If it's then finished and renamed, it can't be told from a new file that has the same inode and begins with the same bytes. The check that meets either is refused with `:no_scan`, whatever else is waiting, and the operator scans again. For this, opening a folder reads the scans that are in it, and keeps their contents in memory.
 - **A symbolic link is never a scan,** whatever it points to. A new one that's named like a scan gets the check refused with `:scanner_failed`, as a folder does. The drop folder itself may be reached through a link.
-- A copy counts as a new scan.
+- **A copied or touched scan can count as new,** and so release a slot with nothing scanned.
+- **Whoever remakes or restores the folder has to open it again** before the next check, with `DropFolder.open`, or by restarting the demo. That includes moving it to another disk and back. A remade folder can get the old one's inode, and then nothing reliably tells the two apart, so old scans in it can count as new. The `Job` can carry on.
+- **Each station needs its own folder.** Two that share one would each use every scan.
+- **A check only knows the files that it finds under new names.** A scan that's moved out of sight or onto a used name before its check can count for a later one, within its minute, once it gets a new name.
 
 ## Roll calls and changeovers
 A roll call goes through the sheet in order, and asks the host once about each slot that still has a tape. It returns a `BlockedSlot { slot, reason }` for each of those that ends up blocked, in the same order.
@@ -169,5 +172,5 @@ The proofs stop at the ports. They take the word of whatever provides `FeederHos
 - Which error a refused approval or withdrawal gives, and that the slots stay in the sheet's order. These are compared with the model too.
 - That a good sheet is accepted, and which bad ones are refused. The reader is compared with a plain one, and the job's slots with the sheet's lines.
 - That `TcpHost` gets a good reply through, says that a slot is empty only when the host does, and gives up on a bad one.
-- That `DropFolder` finds every new scan, knows a used one that's renamed or hard-linked, even if it was unfinished at its check, refuses a link or a used scan that takes a new one's name during a check, and notices when another folder has stood in for its own, even during a check. Both providers run under simulated faults, and against a real socket and folder.
+- That `DropFolder` finds every new scan, knows a used one that's renamed or hard-linked, even if it was unfinished at its check, refuses a link or a used scan that takes a new one's name during a check, and notices when a folder with another device or inode has stood in for its own, even during a check. Both providers run under simulated faults, and against a real socket and folder.
 - That the compiler refuses a station that tries to make, copy or keep a release, and that `stet add` warns of no guard. That last test is slow/importers.sh, which is run by hand.

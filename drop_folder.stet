@@ -40,7 +40,8 @@ data Fingerprint { inode: Int, size: Int, modified: (Int, Int) }
 data NewFile { name: Text, stat: io.Stat, earlier_beginning: List<u8>? }
 
 // `folder` is the only place that it can read. The scans that are already there are never used,
-// since they may be of any reel.
+// since they may be of any reel. Open it again if it's remade or restored, since that can't always
+// be noticed, and its old scans would then look new.
 pub fn DropFolder.open(take folder: grants.Readable) -> DropFolder fails io.Error uses files.read {
   claim if succeeds {
     any scan_names returned names { names.all(name => result.used_names.has(name)) }
@@ -205,6 +206,7 @@ fn fingerprint_of(stat: io.Stat) -> Fingerprint {
   Fingerprint { inode: stat.inode, size: stat.size, modified }
 }
 
+// A folder that's deleted and made again may have the same inode, and so pass for the old one.
 fn is_same_folder(a: io.Stat?, b: io.Stat?) -> Bool {
   a is some(first) and b is some(second) and first.is_same_file(second)
 }

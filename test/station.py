@@ -3,6 +3,7 @@
 import itertools
 import os
 import pathlib
+import shutil
 import socket
 import subprocess
 import sys
@@ -208,6 +209,28 @@ def tidy_finished_scans(program, folder):
         assert station.finish() == 1
 
 
+def restore_the_folder(program, folder):
+    for is_deleted in (True, False):
+        scans = new_drop_folder(folder)
+        backup = scans.with_suffix(".backup")
+        station = twin_station(program, scans)
+        scan(scans, A1, age=3600)
+        if is_deleted:
+            shutil.copytree(scans, backup, copy_function=shutil.copy)
+            shutil.rmtree(scans)
+        else:
+            scans.rename(backup)
+        shutil.copytree(backup, scans, copy_function=shutil.copy)
+
+        # A remade folder may have the deleted one's inode, so it has to be opened again.
+        if is_deleted:
+            station.finish()
+            station = twin_station(program, scans)
+        station.expect(None, "load 1", f"slot 1 blocked: {NOT_SCANNED}")
+        station.expect(A1, "load 1", "slot 1 released: R10K from A1")
+        assert station.finish() == 1
+
+
 def change_jobs(program, scans):
     feeders = {"1": "F-100", "2": "F-200"}
     resistor, capacitor = line_of("R10K", "A1", "5000"), line_of("C100N", "B1", "4000")
@@ -306,5 +329,5 @@ with tempfile.TemporaryDirectory() as folder:
     subprocess.run(["stet", "build", "demo/station.stet", "-o", program], check=True)
     for check in (run_a_shift, lose_the_folder, tidy_the_folder, link_to_an_old_scan,
                   link_to_a_used_scan, rename_an_unfinished_scan, tidy_finished_scans,
-                  change_jobs, change_alternates, set_up_a_large_machine):
+                  restore_the_folder, change_jobs, change_alternates, set_up_a_large_machine):
         check(program, pathlib.Path(tempfile.mkdtemp(dir=folder)))

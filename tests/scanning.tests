@@ -65,6 +65,24 @@ test "the scan of a check that was canceled before it began releases no other sl
   with Scanner = edit folder { expect job.load(2) fails :no_scan }
 }
 
+test "a job carries on with a restored folder that's opened again, and its old scans don't count" {
+  var job = twin_job(), folder = open_folder()
+  scan("C1")
+  with Scanner = edit folder { job.load(2) }
+  drop_dated("1.label", label_a1, Clock.now() - 1h)
+
+  io.remove_tree("scans")
+  scan("C1")
+  drop_dated("1.label", label_a1, Clock.now())
+  folder = open_folder()
+  with Scanner = edit folder {
+    expect job.load(1) fails :no_scan
+    scan("A1")
+    job.load(1)
+    expect job.is_ready()
+  }
+}
+
 test "whatever fails, a slot that wasn't scanned for is never released" {
   var job = twin_job()
   with Scanner = open_folder() {
