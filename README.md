@@ -45,7 +45,7 @@ A reel's id has to be unique. A load or a splice is refused with `:on_another_ta
 
 A feeder's id has to be unique too. If the reply to a check names the feeder that the sheet gives another slot, that slot is blocked as well, and its tape is forgotten, whichever slot the feeder says it's in. A check that's refused before it asks the host, as for its scan or for a slot that the job doesn't use, can't notice this.
 
-A job isn't saved, so after a restart every slot is blocked. The host has 5 seconds to answer, and the folder 30. Give each job a newly opened `DropFolder`, so that no scan is left over from the last job. A changeover continues the same `Job`, with the same folder.
+A job isn't saved, so after a restart every slot is blocked. The host has 5 seconds to answer, and the folder 30. The station doesn't listen on after the host's 5 seconds, so a later reply shows nothing about any feeder. Give each job a newly opened `DropFolder`, so that no scan is left over from the last job. A changeover continues the same `Job`, with the same folder.
 
 A scan is good for 60 seconds from when its file was written. If any waiting scan is older than that, or is dated more than 60 seconds ahead, the check is refused with `:scan_too_old`, and its scans are used up. The time that the check itself takes counts too. This has two limits:
 - The station's clock and the one that dates the files have to agree. If the files' clock is ahead, a scan lasts that much longer, and if they're over a minute apart, new scans are refused.
@@ -100,7 +100,7 @@ Either may fail with an `AlternateError`, which prints as words for the operator
 | `:main_part(part)` | The part to withdraw is the slot's main part, even if it's listed as an alternate too. |
 | `:not_an_alternate(part)` | The part to withdraw isn't one of the slot's alternates, spelled exactly. |
 
-The slot keeps running, with one exception. **Withdrawing a part that's anywhere on the slot's tape blocks the slot and forgets the tape,** since any reel on it might be the one that's running. Approving the part again doesn't undo that. So look at `job.is_blocked(slot)` after a withdrawal, or at `job.tape(slot)` before it.
+The slot keeps running, with one exception. **Withdrawing a part that's anywhere on the slot's tape blocks the slot and forgets the tape,** even if that reel is used up, since any reel on the tape might be the one that's running. Approving the part again doesn't undo that. So look at `job.is_blocked(slot)` after a withdrawal, or at `job.tape(slot)` before it.
 
 ## The demo
 demo/station.stet is a whole station, and demo/feeder_host.py a pretend machine for it.
@@ -124,7 +124,7 @@ In another terminal, scan a reel with `echo 'R10K;A1;5000;84' > tmp/scans/1.labe
 - **The protocol** is one question and one reply for each TCP connection. Each is a line of at most 1,024 bytes, with check digits as on a label. `WHO;7;21` asks about slot 7. The reply is the feeder's id and the slot that it says it's in, as in `FEEDER;F-100;7;54`, or `EMPTY;55`.
 
 ## What's proved
-A *check* is a load or a splice. A *tape* is the job's record of the reels that it accepted in a slot, so a forgotten tape doesn't mean that the reels have left the feeder. A late reply counts as no answer from the slot that was asked about, but it still shows that another slot's feeder has moved.
+A *check* is a load or a splice. A *tape* is the job's record of the reels that it accepted in a slot, so a forgotten tape doesn't mean that the reels have left the feeder. A reply that arrives just as the wait for it ends counts as no answer from the slot that was asked about, but it still shows that another slot's feeder has moved. One that comes later is never heard.
 
 Checks:
 - A load or a splice releases a slot only if the setup's feeder has just answered that it's in that slot, and the scanner has just given a label that spells an acceptable part.

@@ -316,7 +316,7 @@ fn Job.identify(edit self, slot: Slot) -> Identity fails Refusal {
 
 // Returns the slot whose feeder the reply names, unless that's the one that was asked about.
 fn Job.other_slot_named_by(self, reply: FeederHost.identify, asked: Slot) -> Slot? {
-  // A reply that's too late to release a slot still shows where its feeder is.
+  // A reply that came just as the wait ended releases no slot, but still shows where its feeder is.
   if reply is :found(identity) | :cut_short(:found(identity)) {
     if @setup.slot_of(identity.feeder) is some(home) and home != asked { return home }
   }
