@@ -71,7 +71,7 @@ test "a wrong reel leaves its slot blocked" with feeders {
 - **A copied or touched scan can count as new,** and so release a slot with nothing scanned.
 - **Whoever remakes or restores the folder has to open it again** before the next check, with `DropFolder.open`, or by restarting the demo. That includes moving it to another disk and back. A remade folder can get the old one's inode, and then nothing reliably tells the two apart, so old scans in it can count as new. The `Job` can carry on.
 - **Each station needs its own folder.** Two that share one would each use every scan.
-- **A check only knows the files that it finds under new names.** A scan that's moved out of sight or onto a used name before its check can count for a later one, within its minute, once it gets a new name.
+- **A check only knows the files that it finds under new names.** A scan that's moved out of sight or onto a used name before its check can count for a later one, within its minute, once it gets a new name. So can one that's renamed while its check is listing a large folder. Tidy only the used ones.
 
 ## Roll calls and changeovers
 A roll call goes through the sheet in order, and asks the host once about each slot that still has a tape. It returns a `BlockedSlot { slot, reason }` for each of those that ends up blocked, in the same order.

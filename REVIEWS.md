@@ -1,4 +1,5 @@
 # Reviews
+Each describes the package as it was at its commit. The five bugs below have since been fixed, or stated as limits in README.md.
 
 ## 2027-01-07, at d9b0037
 I ran the built demo station against a real socket and folder. I tried odd file names, links, pipes, half-written scans and extreme dates; silent, late and garbled hosts; odd sheets and commands; and 2,000 slots, which load in 2 s. Over 30,000 random loads, splices, unloads, roll calls, changeovers, approvals and withdrawals, it agreed with a separate model on the blocked slots and the alternates. A new importer with its own scanner and host can be released, and README.md's sample test passes in one. I found nothing wrong in approvals or withdrawals.
