@@ -3,19 +3,17 @@ import ./bench { blocked, ids_on, load, reel_of, running_id, running_job, splice
 
 with feeders
 
-fn sheet() -> Setup {
-  Setup.parse("""
-    slot,feeder,part,alternates
-    1,F-1,R10K,R10K-B
-    2,F-2,R10K,R10K-B;R10K-B
-    3,F-3,C100N,C100N
-    """)
-}
+const sheet = """
+  slot,feeder,part,alternates
+  1,F-1,R10K,R10K-B
+  2,F-2,R10K,R10K-B;R10K-B
+  3,F-3,C100N,C100N
+  """
 
 fn alternates_of(job: Job, slot: Slot) -> List<PartNumber>? { job.setup.get(slot)?.alternates }
 
 test "an approved part is accepted in that slot alone" {
-  var job = running_job(sheet())
+  var job = running_job(sheet)
   questions = FeederHost.identify.calls.size
   job.approve(1, "R10K-C")
   expect alternates_of(job, 1) == ["R10K-B", "R10K-C"]
@@ -26,7 +24,7 @@ test "an approved part is accepted in that slot alone" {
 }
 
 test "an approval doesn't undo a refused splice" {
-  var job = running_job(sheet())
+  var job = running_job(sheet)
   expect splice(edit job, 1, "R10K-C", "B1") fails :mismatch(:wrong_part("R10K", "R10K-C"))
   job.approve(1, "R10K-C")
   expect job.is_blocked(1) and ids_on(job, 1) == ["A1"]
@@ -37,7 +35,7 @@ test "an approval doesn't undo a refused splice" {
 }
 
 test "a withdrawn part is refused in that slot alone, until it's approved again" {
-  var job = running_job(sheet())
+  var job = running_job(sheet)
   job.withdraw(2, "R10K-B")
   expect alternates_of(job, 2) == [] and job.is_ready()
 
@@ -49,7 +47,7 @@ test "a withdrawn part is refused in that slot alone, until it's approved again"
 }
 
 test "a refused or needless change leaves the job as it was" {
-  var job = running_job(sheet())
+  var job = running_job(sheet)
   expect job.withdraw(1, "R10K") fails :main_part("R10K")
   expect job.withdraw(3, "C100N") fails :main_part("C100N")
   expect job.withdraw(1, "r10k-b") fails :not_an_alternate("r10k-b")
@@ -59,11 +57,11 @@ test "a refused or needless change leaves the job as it was" {
   job.approve(1, "R10K-B")
 
   expect job.setup.slots() == [1, 2, 3] and job.is_ready()
-  for slot in 1..=3 { expect job.setup.get(slot) == sheet().get(slot) }
+  for slot in 1..=3 { expect job.setup.get(slot) == Setup.parse(sheet).get(slot) }
 }
 
 test "a scan waits through an approval and a withdrawal for the next check" {
-  var job = running_job(sheet())
+  var job = running_job(sheet)
   Scanner.scan(reel_of("R10K-C", "B1"))
   job.approve(1, "R10K-C")
   job.withdraw(2, "R10K-B")
@@ -72,7 +70,7 @@ test "a scan waits through an approval and a withdrawal for the next check" {
 }
 
 test "waiting slots go on waiting" {
-  var job = running_job(sheet())
+  var job = running_job(sheet)
   FeederHost.is_down = true
   expect job.roll_call() == unanswered([1, 2, 3])
   job.approve(1, "R10K-C")
@@ -85,19 +83,19 @@ test "waiting slots go on waiting" {
 }
 
 test "a changeover ends every approval and withdrawal" {
-  var job = running_job(sheet())
+  var job = running_job(sheet)
   job.approve(1, "R10K-C")
   splice(edit job, 1, "R10K-C", "B1")
   job.withdraw(2, "R10K-B")
-  expect job.preview(sheet()) == Preview { keep: [2, 3], load: [1], clear: [] }
+  expect job.preview(Setup.parse(sheet)) == Preview { keep: [2, 3], load: [1], clear: [] }
 
-  expect job.change_over(sheet()) == []
+  expect job.change_over(Setup.parse(sheet)) == []
   expect load(edit job, 1, "R10K-C", "B1") fails :mismatch(:wrong_part("R10K", "R10K-C"))
   splice(edit job, 2, "R10K-B", "B2")
 }
 
 test "a slot whose tape has a withdrawn part, anywhere along it, has to be loaded again" {
-  var job = running_job(sheet())
+  var job = running_job(sheet)
   splice(edit job, 2, "R10K-B", "B2")
   parts = each<List<PartNumber>>(
     ["R10K-B"],

@@ -1,67 +1,81 @@
-// The jobs that the other tests here run.
+// The sheets, jobs and steps that the other tests here share.
 
 import feeders {
-  BlockReason, BlockedSlot, FeederHost, FeederId, Job, PartNumber, Reel, ReelId, Scanner, Setup,
-  Slot,
+  BlockReason, BlockedSlot, FeederHost, FeederId, Identity, Job, PartNumber, Quantity, Reel, ReelId,
+  Scanner, Setup, Slot,
 }
+import tasks
 
 with feeders
 
-pub fn new_job() -> Job {
-  Job.new(Setup.parse("slot,feeder,part,alternates\n1,F-1,R10K,R10K-B\n2,F-2,C100N,C100N-B\n"))
-}
+// The two slots have no part in common.
+pub const two_part_sheet = "slot,feeder,part,alternates\n1,F-1,R10K,R10K-B\n2,F-2,C100N,C100N-B\n"
 
-// Every slot takes R10K, so a scan that's meant for one would fit the others.
-pub fn one_part_job() -> Job {
-  Job.new(Setup.parse("""
-    slot,feeder,part,alternates
-    1,F-1,R10K,R10K-B
-    2,F-2,R10K,R10K-B
-    3,F-3,R10K,
-    """))
-}
+// Both slots take the same parts, so a scan that's meant for one would fit the other.
+pub const twin_sheet = "slot,feeder,part,alternates\n1,F-1,R10K,R10K-B\n2,F-2,R10K,R10K-B\n"
 
+pub const five_slot_sheet = "{twin_sheet}3,F-3,C100N,\n4,F-4,L1U,\n5,F-5,D1,\n"
+
+// test/station.py has the same three.
 pub const label_a1 = "R10K;A1;5000;84"
-pub const label_b1 = "R10K;B1;5000;63"
+pub const label_b1 = "R10K-B;B1;5000;47"
 pub const label_c1 = "R10K;C1;5000;42"
 
-pub fn reel_of(part: PartNumber, id: ReelId = "REEL-1") -> Reel {
-  Reel { part, id, quantity: 5000 }
+// Returns a job with nothing loaded, and puts each of its feeders in its own slot.
+pub fn new_job(sheet: Str) -> Job {
+  setup = Setup.parse(sheet)
+  for slot in setup.slots() {
+    FeederHost.plug_in(slot, setup.get(slot)?.feeder else panic("that's one of its slots"))
+  }
+
+  Job.new(setup)
 }
 
-pub fn load(edit job: Job, slot: Slot, part: PartNumber, id: ReelId) {
-  Scanner.scan(reel_of(part, id))
-  job.load(slot)
-}
-
-pub fn splice(edit job: Job, slot: Slot, part: PartNumber, id: ReelId) {
-  Scanner.scan(reel_of(part, id))
-  job.splice(slot)
-}
-
-// Returns a job with five slots, which are running from reels A1 to A5.
-pub fn five_slot_job() -> Job {
-  running_job(Setup.parse("""
-    slot,feeder,part,alternates
-    1,F-1,R10K,R10K-B
-    2,F-2,R10K,R10K-B
-    3,F-3,C100N,
-    4,F-4,L1U,
-    5,F-5,D1,
-    """))
+// Returns a job in which only slot 1 is loaded, with reel A1 of R10K.
+pub fn job_with_a1(sheet: Str) -> Job {
+  var job = new_job(sheet)
+  load(edit job, 1, "R10K", "A1")
+  job
 }
 
 // Returns a job in which each slot runs its main part, slot 1 from reel A1 and so on.
-pub fn running_job(setup: Setup) -> Job {
-  var job = Job.new(setup)
+pub fn running_job(sheet: Str) -> Job {
+  var job = new_job(sheet)
   for slot in job.setup.slots() {
-    row = job.setup.get(slot) else panic("that's one of its slots")
-    FeederHost.plug_in(slot, row.feeder)
-    Scanner.scan(reel_of(row.part, ReelId("A{slot}")))
-    job.load(slot)
+    part = job.setup.get(slot)?.part else panic("that's one of its slots")
+    load(edit job, slot, part, ReelId("A{slot}"))
   }
 
   job
+}
+
+pub fn reel_of(part: PartNumber, id: ReelId, quantity: Quantity = 5000) -> Reel {
+  Reel { part, id, quantity }
+}
+
+pub fn load(edit job: Job, slot: Slot, part: PartNumber, id: ReelId, quantity: Quantity = 5000) {
+  Scanner.scan(reel_of(part, id, quantity))
+  job.load(slot)
+}
+
+pub fn splice(edit job: Job, slot: Slot, part: PartNumber, id: ReelId, quantity: Quantity = 5000) {
+  Scanner.scan(reel_of(part, id, quantity))
+  job.splice(slot)
+}
+
+pub fn found(feeder: FeederId, slot: Slot) -> FeederHost.identify {
+  :found(Identity { feeder, slot })
+}
+
+// Takes 4 seconds to say that each feeder is in its own slot.
+pub data SlowHost { asked: List<Slot> = [] }
+
+pub SlowHost is FeederHost {
+  fn identify(edit self, slot: Slot) -> FeederHost.identify {
+    @asked.push(slot)
+    _ = tasks.sleep(4s)
+    found(FeederId("F-{slot}"), slot)
+  }
 }
 
 pub fn blocked(slot: Slot, reason: BlockReason) -> BlockedSlot { BlockedSlot { slot, reason } }

@@ -1,6 +1,7 @@
 import feeders { FeederHost, Preview, Scanner, Setup }
 import ./bench {
-  blocked, five_slot_job, ids_on, load, reel_of, running_id, splice, unanswered, watch,
+  blocked, five_slot_sheet, ids_on, load, reel_of, running_id, running_job, splice, unanswered,
+  watch,
 }
 
 with feeders
@@ -17,7 +18,7 @@ fn new_sheet() -> Setup {
 }
 
 test "a changeover keeps what its preview says, and then only the new sheet counts" {
-  var job = five_slot_job()
+  var job = running_job(five_slot_sheet)
   expect job.preview(new_sheet()) == Preview { keep: [2, 1], load: [6, 3, 5], clear: [4] }
   expect job.is_ready()
 
@@ -34,7 +35,7 @@ test "a changeover keeps what its preview says, and then only the new sheet coun
 }
 
 test "a slot isn't kept with a wrong reel in the middle of its tape, or after a refused splice" {
-  var job = five_slot_job()
+  var job = running_job(five_slot_sheet)
   splice(edit job, 1, "R10K-B", "B1")
   splice(edit job, 1, "R10K", "C1")
   expect job.splice(2) fails :no_scan
@@ -45,7 +46,7 @@ test "a slot isn't kept with a wrong reel in the middle of its tape, or after a 
 }
 
 test "waiting slots are kept, and go on waiting under the new sheet" {
-  var job = five_slot_job()
+  var job = running_job(five_slot_sheet)
   FeederHost.is_down = true
   _ = job.roll_call()
   expect job.change_over(new_sheet()) == unanswered([2, 1])
@@ -59,7 +60,7 @@ test "waiting slots are kept, and go on waiting under the new sheet" {
 }
 
 test "a scan waits through a preview and a changeover for the next check" {
-  var job = five_slot_job()
+  var job = running_job(five_slot_sheet)
   Scanner.scan(reel_of("C220N", "B3"))
   _ = job.preview(new_sheet())
   _ = job.change_over(new_sheet())
@@ -68,7 +69,7 @@ test "a scan waits through a preview and a changeover for the next check" {
 }
 
 test "a scan that a check missed passes no check after a changeover" {
-  var job = five_slot_job()
+  var job = running_job(five_slot_sheet)
   Scanner.take_scans.answer_next(:timed_out)
   expect load(edit job, 3, "C220N", "B3") fails :scanner_failed(_)
 
@@ -77,7 +78,7 @@ test "a scan that a check missed passes no check after a changeover" {
 }
 
 test "a kept reel's label still passes no check" {
-  var job = five_slot_job()
+  var job = running_job(five_slot_sheet)
   _ = job.change_over(new_sheet())
   expect splice(edit job, 1, "R10K", "A1") fails :already_on_tape
   expect splice(edit job, 1, "R10K", "A2") fails :on_another_tape(2)

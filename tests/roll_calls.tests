@@ -1,17 +1,18 @@
-import feeders { BlockedSlot, FeederHost, FeederId, Identity, Job, ReelId, Scanner, Slot }
+import feeders { FeederHost, Identity, ReelId, Scanner }
 import tasks
-import ./bench { blocked, five_slot_job, ids_on, reel_of, running_id, unanswered, watch }
+import ./bench {
+  SlowHost, blocked, five_slot_sheet, found, ids_on, reel_of, running_id, running_job, splice,
+  unanswered, watch,
+}
 
 with feeders
-
-fn found(feeder: FeederId, slot: Slot) -> FeederHost.identify { :found(Identity { feeder, slot }) }
 
 fn answer_with(replies: [FeederHost.identify]) {
   for reply in replies { FeederHost.identify.answer_next(reply) }
 }
 
 test "a roll call leaves the scans alone, and blocks a slot whose feeder was pulled" {
-  var job = five_slot_job()
+  var job = running_job(five_slot_sheet)
   Scanner.scan(reel_of("R10K", "B1"))
   expect watch(() => job.roll_call()) == ([], [1, 2, 3, 4, 5])
   expect job.is_ready()
@@ -29,15 +30,14 @@ test "a roll call leaves the scans alone, and blocks a slot whose feeder was pul
 }
 
 test "slots wait while the host is down, unless a splice is refused meanwhile" {
-  var job = five_slot_job()
+  var job = running_job(five_slot_sheet)
   FeederHost.is_down = true
   expect watch(() => job.roll_call()) == (unanswered([1, 2, 3, 4, 5]), [1, 2, 3])
   for slot in 1..=5 {
     expect job.is_blocked(slot) and ids_on(job, slot) == [ReelId("A{slot}")]
   }
 
-  Scanner.scan(reel_of("R10K", "B2"))
-  expect job.splice(2) fails :host_failed(_)
+  expect splice(edit job, 2, "R10K", "B2") fails :host_failed(_)
 
   _ = tasks.sleep(10m)
   FeederHost.is_down = false
@@ -47,18 +47,17 @@ test "slots wait while the host is down, unless a splice is refused meanwhile" {
 }
 
 test "an answer between garbled replies keeps the roll call going" {
-  var job = five_slot_job()
+  var job = running_job(five_slot_sheet)
   answer_with([:garbled, :garbled, found("F-3", 3), :garbled, :garbled])
   expect watch(() => job.roll_call()) == (unanswered([1, 2, 4, 5]), [1, 2, 3, 4, 5])
   expect job.blocked_slots() == [1, 2, 4, 5]
 
-  Scanner.scan(reel_of("R10K", "B1"))
-  job.splice(1)
+  splice(edit job, 1, "R10K", "B1")
   expect ids_on(job, 1) == ["A1", "B1"]
 }
 
 test "two feeders that swapped slots both lose their tapes, after one question" {
-  var job = five_slot_job()
+  var job = running_job(five_slot_sheet)
   FeederHost.plug_in(1, "F-2")
   FeederHost.plug_in(2, "F-1")
   (report, asked) = watch(() => job.roll_call())
@@ -69,7 +68,7 @@ test "two feeders that swapped slots both lose their tapes, after one question" 
 }
 
 test "a later reply forgets the tape of a slot that answered, or that was waiting" {
-  var job = five_slot_job()
+  var job = running_job(five_slot_sheet)
   answer_with([found("F-1", 1), :garbled, found("F-1", 3), found("F-2", 4)])
   expect job.roll_call() == [
     blocked(1, :answered_for(3)),
@@ -84,25 +83,15 @@ test "a later reply forgets the tape of a slot that answered, or that was waitin
 }
 
 test "a late reply leaves its own slot waiting, but forgets the slot whose feeder it names" {
-  var job = five_slot_job()
+  var job = running_job(five_slot_sheet)
   answer_with([:cut_short(:found(Identity { feeder: "F-2", slot: 1 })), :cut_short(:empty)])
   expect job.roll_call()
     == [blocked(1, :unanswered), blocked(2, :answered_for(1)), blocked(3, :unanswered)]
   expect job.roll_call() == [] and job.blocked_slots() == [2]
 }
 
-type SlowHost { asked: List<Slot> = [] }
-
-SlowHost is FeederHost {
-  fn identify(edit self, slot: Slot) -> FeederHost.identify {
-    @asked.push(slot)
-    _ = tasks.sleep(4s)
-    found(FeederId("F-{slot}"), slot)
-  }
-}
-
 test "a roll call that's canceled, or runs out of time, asks no more" {
-  var job = five_slot_job()
+  var job = running_job(five_slot_sheet)
   var host = SlowHost {}
   with FeederHost = edit host {
     report = if each(true, false) {

@@ -1,6 +1,6 @@
 // Runs jobs on a real DropFolder, over a fake disk.
 
-import feeders { FakeFeederHost, FeederHost, FeederId, Job, ReelId, Scanner, Setup }
+import feeders { FakeFeederHost, FeederHost, ReelId, Scanner }
 import file_details
 import grants
 import io
@@ -8,15 +8,9 @@ import system { Disk, FakeDisk, FileTime, Fs }
 import tasks
 import unix { FileControl, FileInfo }
 import feeders/drop_folder { DropFolder }
-import ./bench { label_a1, label_b1, one_part_job, reel_of }
+import ./bench { label_a1, label_b1, new_job, reel_of, twin_sheet }
 
 with FeederHost = FakeFeederHost {}, Fs, Disk, FileInfo, FileControl = FakeDisk.new()
-
-// Both slots take the same part, so a scan that's left over from one would release the other.
-fn twin_job() -> Job {
-  for slot in 1..=2 { FeederHost.plug_in(slot, FeederId("F-{slot}")) }
-  Job.new(Setup.parse("slot,feeder,part,alternates\n1,F-1,R10K,\n2,F-2,R10K,\n"))
-}
 
 fn open_folder() -> DropFolder {
   io.make_folders("scans")
@@ -33,14 +27,14 @@ fn drop_dated(name: Str, label: Str, time: Moment) {
 }
 
 test "a scan that was missed while the folder was away releases no other slot, in any job" {
-  var job = twin_job()
+  var job = new_job(twin_sheet)
   with Scanner = open_folder() {
     scan("A1")
     io.rename("scans", "away")
     expect job.load(1) fails :scanner_failed(_)
 
     io.rename("away", "scans")
-    if each(false, true) { job = twin_job() }
+    if each(false, true) { job = new_job(twin_sheet) }
     expect job.load(2) fails :no_scan
 
     scan("A2")
@@ -51,14 +45,14 @@ test "a scan that was missed while the folder was away releases no other slot, i
 
 // The folder never hears of such a check, so only its job, or opening it again, can stop the scan.
 test "the scan of a check that was canceled before it began releases no other slot" {
-  var job = twin_job(), folder = open_folder()
+  var job = new_job(twin_sheet), folder = open_folder()
   scan("A1")
   with Scanner = edit folder {
     tasks.limit_waits(0s, () => { expect job.load(1) fails :canceled })
   }
 
   if each(false, true) {
-    job = twin_job()
+    job = new_job(twin_sheet)
     folder = open_folder()
   }
 
@@ -66,7 +60,7 @@ test "the scan of a check that was canceled before it began releases no other sl
 }
 
 test "a job carries on with a restored folder that's opened again, and its old scans don't count" {
-  var job = twin_job(), folder = open_folder()
+  var job = new_job(twin_sheet), folder = open_folder()
   scan("C1")
   with Scanner = edit folder { job.load(2) }
   drop_dated("1.label", label_a1, Clock.now() - 1h)
@@ -84,7 +78,7 @@ test "a job carries on with a restored folder that's opened again, and its old s
 }
 
 test "whatever fails, a slot that wasn't scanned for is never released" {
-  var job = twin_job()
+  var job = new_job(twin_sheet)
   with Scanner = open_folder() {
     simulate(() => {
       scan("A1")
@@ -105,7 +99,7 @@ test "whatever fails, a slot that wasn't scanned for is never released" {
 }
 
 test "whatever fails in a check, its scan releases no other slot once it's finished and renamed" {
-  var job = twin_job()
+  var job = new_job(twin_sheet)
   with Scanner = open_folder() {
     Fs.write_file("scans/1.label", label_a1)
     simulate(() => {
@@ -122,7 +116,7 @@ test "whatever fails in a check, its scan releases no other slot once it's finis
 }
 
 test "a check that finds no feeder still uses up its scan" {
-  var job = twin_job()
+  var job = new_job(twin_sheet)
   with Scanner = open_folder() {
     scan("A1")
     FeederHost.identify.answer_next(each(:empty, :unreachable("down"), :garbled))
@@ -132,8 +126,7 @@ test "a check that finds no feeder still uses up its scan" {
 }
 
 test "a scan from over a minute ago is refused, and used up" {
-  var job = one_part_job()
-  FeederHost.plug_in(1, "F-1")
+  var job = new_job(twin_sheet)
   with Scanner = open_folder() {
     drop_dated("1.label", label_a1, Clock.now() - 65s)
     expect job.load(1) fails :scan_too_old
@@ -146,8 +139,7 @@ test "a scan from over a minute ago is refused, and used up" {
 }
 
 test "a scan that's dated over a minute ahead is refused, even beside a fresh one" {
-  var job = one_part_job()
-  FeederHost.plug_in(1, "F-1")
+  var job = new_job(twin_sheet)
   with Scanner = open_folder() {
     drop_dated("1.label", label_a1, Clock.now())
     job.load(1)
@@ -159,13 +151,12 @@ test "a scan that's dated over a minute ahead is refused, even beside a fresh on
 
     drop_dated("4.label", label_b1, Clock.now())
     job.splice(1)
-    expect job.tape(1) == [reel_of("R10K", "A1"), reel_of("R10K", "B1")]
+    expect job.tape(1) == [reel_of("R10K", "A1"), reel_of("R10K-B", "B1")]
   }
 }
 
 test "the scan of a reel that was put aside releases nothing an hour later" {
-  var job = one_part_job()
-  FeederHost.plug_in(1, "F-1")
+  var job = new_job(twin_sheet)
   with Scanner = open_folder() {
     scan("A1")
     _ = tasks.sleep(1h)
