@@ -15,15 +15,26 @@ sys.dont_write_bytecode = True
 sys.path.insert(0, "demo")
 from feeder_host import line_of, serve
 
-# Tests name their own files 1.label and 2.label.
+work = tempfile.TemporaryDirectory()
+program = f"{work.name}/station"
+
+# Tests name their own files with one digit.
 scan_numbers = itertools.count(10)
 
+# tests/bench.tests has the same sheet and labels. Both slots take the same parts, so a scan that's
+# left from one would release the other.
+TWIN_SHEET = "slot,feeder,part,alternates\n1,F-1,R10K,R10K-B\n2,F-2,R10K,R10K-B\n"
 A1, B1, C1 = "R10K;A1;5000;84", "R10K-B;B1;5000;47", "R10K;C1;5000;42"
+
+# These are for the slots of demo/setup.csv.
+RESISTOR, CAPACITOR = line_of("R10K", "A1", "5000"), line_of("C100N", "D1", "4000")
+
 NOT_SCANNED = "scan the reel's label first"
+UNREADABLE = "the scans can't be read"
 
 
 class Station:
-    def __init__(self, program, sheet, scans, feeders, *options):
+    def __init__(self, sheet, scans, feeders, *options):
         self.scans = scans
         self.listener = socket.create_server(("127.0.0.1", 0))
         threading.Thread(target=serve, args=(self.listener, feeders), daemon=True).start()
@@ -62,50 +73,53 @@ def scan(scans, label, age=0, name=None):
     return path
 
 
-def new_drop_folder(folder):
-    return pathlib.Path(tempfile.mkdtemp(dir=folder))
+def new_folder():
+    return pathlib.Path(tempfile.mkdtemp(dir=work.name))
 
 
-def twin_station(program, scans, feeders=None):
-    """Both slots take the same parts, so a scan that's left from one would release the other."""
-    sheet = scans.parent / "sheet.csv"
-    sheet.write_text("slot,feeder,part,alternates\n1,F-1,R10K,R10K-B\n2,F-2,R10K,R10K-B\n")
-    return Station(program, sheet, scans, feeders or {"1": "F-1", "2": "F-2"})
+def write_sheet(text):
+    path = new_folder() / "sheet.csv"
+    path.write_text(text)
+    return path
 
 
-def run_a_shift(program, scans):
+def twin_station(scans, feeders=None):
+    return Station(write_sheet(TWIN_SHEET), scans, feeders or {"1": "F-1", "2": "F-2"})
+
+
+def run_a_shift():
+    scans = new_folder()
     feeders = {"1": "F-100", "2": "F-999"}
-    resistor, capacitor = line_of("R10K", "A1", "5000"), line_of("C100N", "B1", "4000")
-    scan(scans, resistor)
-    station = Station(program, "demo/setup.csv", scans, feeders)
+    scan(scans, RESISTOR)
+    station = Station("demo/setup.csv", scans, feeders)
     assert station.status == "waiting for [1, 2]"
 
     expect = station.expect
-    expect(None, "load 1", "slot 1 blocked: scan the reel's label first")
-    expect(capacitor, "load 1", "slot 1 blocked: C100N is neither R10K nor one of its alternates")
-    expect(resistor.replace("5000", "5001"), "load 1", "slot 1 blocked: the label's check digits")
+    expect(None, "load 1", f"slot 1 blocked: {NOT_SCANNED}")
+    expect(CAPACITOR, "load 1", "slot 1 blocked: C100N is neither R10K nor one of its alternates")
+    expect(RESISTOR.replace("5000", "5001"), "load 1", "slot 1 blocked: the label's check digits")
     for age in (65, -65):
-        scan(scans, resistor, age)
-        expect(resistor, "load 1", "slot 1 blocked: a scan is too old, so scan again")
-    expect(resistor, "load 1", "slot 1 released: R10K from A1 on F-100")
-    expect(capacitor, "load 2", "slot 2 blocked: the feeder is F-999, and should be F-200")
+        scan(scans, RESISTOR, age)
+        expect(RESISTOR, "load 1", "slot 1 blocked: a scan is too old, so scan again")
+    expect(RESISTOR, "load 1", "slot 1 released: R10K from A1 on F-100")
+    expect(CAPACITOR, "load 2", "slot 2 blocked: the feeder is F-999, and should be F-200")
     del feeders["2"]
-    expect(capacitor, "load 2", "slot 2 blocked: there's no feeder in the slot")
+    expect(CAPACITOR, "load 2", "slot 2 blocked: there's no feeder in the slot")
     feeders["2"] = "F-200"
-    expect(capacitor, "load 2", "slot 2 released: C100N from B1 on F-200")
+    expect(CAPACITOR, "load 2", "slot 2 released: C100N from D1 on F-200")
     assert station.status == "ready to run"
 
     expect(line_of("R10K-B", "A2", "0"), "splice 1", "slot 1 blocked: the new reel is empty")
-    expect(line_of("R10K-B", "B1", "10"), "splice 1", "slot 1 blocked: that reel is on slot 2's")
+    expect(line_of("R10K-B", "D1", "10"), "splice 1", "slot 1 blocked: that reel is on slot 2's")
     expect(line_of("R10K-B", "A3", "10"), "splice 1", "slot 1 released: R10K-B from A3 on F-100")
 
     # Slot 1's feeder turns up in slot 2, and then each goes back.
     feeders["2"] = "F-100"
-    expect(capacitor, "load 2", "slot 2 blocked: the feeder is F-100, and should be F-200")
+    expect(CAPACITOR, "load 2", "slot 2 blocked: the feeder is F-100, and should be F-200")
     assert station.status == "waiting for [1, 2]"
     feeders["2"] = "F-200"
-    expect(resistor, "load 1", "slot 1 released")
-    expect(capacitor, "load 2", "slot 2 released")
+    expect(RESISTOR, "load 1", "slot 1 released")
+    expect(CAPACITOR, "load 2", "slot 2 released")
 
     # The host first stops answering, and then stops listening.
     port = station.listener.getsockname()[1]
@@ -113,73 +127,57 @@ def run_a_shift(program, scans):
     station.listener.close()
     unidentified = "slot 2 blocked: the feeder can't be identified"
     with socket.create_server(("127.0.0.1", port)):
-        expect(capacitor, "load 2", f"{unidentified}: the host didn't reply in time")
-    expect(capacitor, "load 2", unidentified)
+        expect(CAPACITOR, "load 2", f"{unidentified}: the host didn't reply in time")
+    expect(CAPACITOR, "load 2", unidentified)
     assert station.status == "waiting for [2]" and station.finish() == 1
 
 
-def lose_the_folder(program, folder):
-    sheet, scans, away = folder / "sheet.csv", folder / "scans", folder / "away"
-    sheet.write_text("slot,feeder,part,alternates\n1,F-1,R10K,\n2,F-2,R10K,\n")
-    scans.mkdir()
-    station = Station(program, sheet, scans, {"1": "F-1", "2": "F-2"})
+def lose_the_folder():
+    scans = new_folder()
+    away = scans.with_suffix(".away")
+    station = twin_station(scans)
 
     # The folder is first missing, and then an empty one stands in, as under a share.
-    for has_stand_in, answer in ((False, "the scans can't be read"), (True, "scan the reel's")):
-        scan(scans, line_of("R10K", "A1", "5000"))
+    for has_stand_in, refusal in ((False, UNREADABLE), (True, NOT_SCANNED)):
+        scan(scans, A1)
         scans.rename(away)
         if has_stand_in:
             scans.mkdir()
-        station.expect(None, "load 1", f"slot 1 blocked: {answer}")
+        station.expect(None, "load 1", f"slot 1 blocked: {refusal}")
         away.rename(scans)
-        station.expect(None, "load 2", "slot 2 blocked: scan the reel's label first")
-        station.expect(line_of("R10K", "A2", "5000"), "load 2", "slot 2 released: R10K from A2")
+        station.expect(None, "load 2", f"slot 2 blocked: {NOT_SCANNED}")
+        station.expect(C1, "load 2", "slot 2 released: R10K from C1")
     assert station.status == "waiting for [1]" and station.finish() == 1
 
 
-def tidy_the_folder(program, scans):
-    station = Station(program, "demo/setup.csv", scans, {"1": "F-100"})
-    for n in range(10):
-        label = line_of("R10K", f"A{n}", "5000")
-        station.expect(label, "load 1", f"slot 1 released: R10K from A{n}")
-        [used] = scans.iterdir()
-        done = used.rename(scans / f"done-{used.name}")
-        station.expect(None, "load 1", "slot 1 blocked: scan the reel's label first")
-
-        # The next scan has the same size and may get the same inode, so only its time is new.
-        done.unlink()
-        time.sleep(0.05)
-    assert station.finish() == 1
-
-
-def link_to_an_old_scan(program, folder):
-    scans = new_drop_folder(folder)
+def link_to_an_old_scan():
+    scans = new_folder()
     scan(scans, A1, age=3600, name="1.label")
-    station = twin_station(program, scans)
+    station = twin_station(scans)
     (scans / "2.label").symlink_to("1.label")
-    station.expect(None, "load 1", "slot 1 blocked: the scans can't be read: \"2.label\"")
+    station.expect(None, "load 1", f'slot 1 blocked: {UNREADABLE}: "2.label"')
     station.expect(A1, "load 1", f"slot 1 blocked: {NOT_SCANNED}")
     station.expect(A1, "load 1", "slot 1 released: R10K from A1")
     assert station.finish() == 1
 
 
-def link_to_a_used_scan(program, folder):
-    scans = folder / "link"
-    scans.symlink_to(new_drop_folder(folder))
-    station = twin_station(program, scans)
+def link_to_a_used_scan():
+    scans = new_folder() / "link"
+    scans.symlink_to(new_folder())
+    station = twin_station(scans)
     used = scan(scans, A1)
     station.expect(None, "load 1", "slot 1 released: R10K from A1")
     station.expect(None, "unload 1", "slot 1 blocked")
     (scans / "latest.label").symlink_to(used.name)
-    station.expect(None, "load 2", "slot 2 blocked: the scans can't be read: \"latest.label\"")
+    station.expect(None, "load 2", f'slot 2 blocked: {UNREADABLE}: "latest.label"')
     assert station.finish() == 1
 
 
-def rename_an_unfinished_scan(program, folder):
+def rename_an_unfinished_scan():
     for size, refusal in ((7, "the label's check digits"), (0, "the label's check digits"),
                           (len(A1), "there's no feeder")):
-        scans = new_drop_folder(folder)
-        station = twin_station(program, scans, {"2": "F-2"} if size == len(A1) else None)
+        scans = new_folder()
+        station = twin_station(scans, {"2": "F-2"} if size == len(A1) else None)
         unfinished = scan(scans, A1[:size], name="1.label")
         station.expect(None, "load 1", f"slot 1 blocked: {refusal}")
         with unfinished.open("a") as file:
@@ -190,13 +188,26 @@ def rename_an_unfinished_scan(program, folder):
         assert station.finish() == 1
 
 
-def tidy_finished_scans(program, folder):
-    """Each scan that follows a removal is longer than the removed one, and may get its inode."""
+def tidy_finished_scans():
+    """Each scan that follows a removal may get the removed one's inode."""
     for ending in ("", "\n", "\r\n"):
-        scans = new_drop_folder(folder)
+        scans = new_folder()
         old = scan(scans, line_of("R", "Z", "1").strip() + ending, age=3600)
-        station = twin_station(program, scans)
+        station = twin_station(scans)
         old.unlink()
+
+        # The first of these is longer than the old scan. The rest are its size, so only their
+        # times are new.
+        for n in range(10):
+            label = line_of("R10K", f"D{n}", "5000").strip() + ending
+            station.expect(label, "load 2", f"slot 2 released: R10K from D{n}")
+            [used] = scans.iterdir()
+            done = used.rename(scans / f"done-{used.name}")
+            station.expect(None, "load 2", f"slot 2 blocked: {NOT_SCANNED}")
+            done.unlink()
+            time.sleep(0.05)
+
+        # These are tidied before another check has seen them, and B1's label is longer than A1's.
         first = scan(scans, A1 + ending)
         station.expect(None, "load 1", "slot 1 released: R10K from A1")
         first.unlink()
@@ -209,11 +220,11 @@ def tidy_finished_scans(program, folder):
         assert station.finish() == 1
 
 
-def restore_the_folder(program, folder):
+def restore_the_folder():
     for is_deleted in (True, False):
-        scans = new_drop_folder(folder)
+        scans = new_folder()
         backup = scans.with_suffix(".backup")
-        station = twin_station(program, scans)
+        station = twin_station(scans)
         scan(scans, A1, age=3600)
         if is_deleted:
             shutil.copytree(scans, backup, copy_function=shutil.copy)
@@ -225,36 +236,36 @@ def restore_the_folder(program, folder):
         # A remade folder may have the deleted one's inode, so it has to be opened again.
         if is_deleted:
             station.finish()
-            station = twin_station(program, scans)
+            station = twin_station(scans)
         station.expect(None, "load 1", f"slot 1 blocked: {NOT_SCANNED}")
         station.expect(A1, "load 1", "slot 1 released: R10K from A1")
         assert station.finish() == 1
 
 
-def change_jobs(program, scans):
+def change_jobs():
+    scans = new_folder()
     feeders = {"1": "F-100", "2": "F-200"}
-    resistor, capacitor = line_of("R10K", "A1", "5000"), line_of("C100N", "B1", "4000")
-    station = Station(program, "demo/setup.csv", scans, feeders)
+    station = Station("demo/setup.csv", scans, feeders)
     for command in ("preview", "changeover"):
         station.expect(None, command, "there's no next sheet")
     assert station.finish() == 1
 
-    station = Station(program, "demo/setup.csv", scans, feeders, "--next", "demo/next.csv")
+    station = Station("demo/setup.csv", scans, feeders, "--next", "demo/next.csv")
     expect, expect_lines = station.expect, station.expect_lines
-    expect(resistor, "load 1", "slot 1 released")
-    expect(capacitor, "load 2", "slot 2 released")
+    expect(RESISTOR, "load 1", "slot 1 released")
+    expect(CAPACITOR, "load 2", "slot 2 released")
     expect_lines("roll call", "nothing to report", "ready to run")
 
     feeders["1"] = "F-200"
     expect_lines("roll call", "slot 1 blocked: the feeder is F-200, and should be F-100",
                  "slot 2 blocked: its feeder answered for slot 1", "waiting for [1, 2]")
     feeders["1"] = "F-100"
-    expect(resistor, "load 1", "slot 1 released")
-    expect(capacitor, "load 2", "slot 2 released")
-    expect(None, "splice 2", "slot 2 blocked: scan the reel's label first")
+    expect(RESISTOR, "load 1", "slot 1 released")
+    expect(CAPACITOR, "load 2", "slot 2 released")
+    expect(None, "splice 2", f"slot 2 blocked: {NOT_SCANNED}")
 
     # A reply with a field too many is garbled. The scan waits for the load at the end.
-    scan(scans, line_of("L1U", "C1", "100"))
+    scan(scans, line_of("L1U", "E1", "100"))
     feeders["1"] = "F-100;1"
     unanswered = "slot 1 blocked: the slot was unanswered, so call the roll again"
     expect_lines("roll call", unanswered,
@@ -263,19 +274,19 @@ def change_jobs(program, scans):
     expect_lines("changeover", unanswered, "waiting for [1, 3]")
     feeders.update({"1": "F-100", "3": "F-300"})
     expect_lines("roll call", "nothing to report", "waiting for [3]")
-    expect(None, "load 3", "slot 3 released: L1U from C1 on F-300")
+    expect(None, "load 3", "slot 3 released: L1U from E1 on F-300")
 
     del feeders["3"]
     expect_lines("roll call", "slot 3 blocked: there's no feeder in the slot", "waiting for [3]")
     assert station.finish() == 1
 
 
-def change_alternates(program, scans):
-    sheet = scans / "sheet.csv"
-    sheet.write_text("slot,feeder,part,alternates\n"
-                     "1,F-1,R10K,R10K-B\n2,F-2,R10K,R10K-B;R10K-B\n3,F-3,C100N,C100N\n")
+def change_alternates():
+    scans = new_folder()
+    sheet = write_sheet("slot,feeder,part,alternates\n"
+                        "1,F-1,R10K,R10K-B\n2,F-2,R10K,R10K-B;R10K-B\n3,F-3,C100N,C100N\n")
     written = sheet.read_text()
-    station = Station(program, sheet, scans, {n: f"F-{n}" for n in "123"}, "--next", sheet)
+    station = Station(sheet, scans, {n: f"F-{n}" for n in "123"}, "--next", sheet)
     expect, expect_lines, ready = station.expect, station.expect_lines, "ready to run"
     for n, part in enumerate(("R10K", "R10K", "C100N"), 1):
         expect(line_of(part, f"A{n}", "5000"), f"load {n}", f"slot {n} released")
@@ -305,15 +316,15 @@ def change_alternates(program, scans):
     assert station.finish() == 1 and sheet.read_text() == written
 
 
-def set_up_a_large_machine(program, scans):
+def set_up_a_large_machine():
+    scans = new_folder()
     slots = range(1, 301)
-    sheet = scans / "sheet.csv"
-    sheet.write_text("slot,feeder,part,alternates\n" + "".join(
+    sheet = write_sheet("slot,feeder,part,alternates\n" + "".join(
         f"{n},F-{n},P{n},{';'.join(f'P{n}-{k}' for k in range(50))}\n" for n in slots))
     for _ in range(5000):
         scan(scans, "an old scan")
 
-    station = Station(program, sheet, scans, {str(n): f"F-{n}" for n in slots}, "--next", sheet)
+    station = Station(sheet, scans, {str(n): f"F-{n}" for n in slots}, "--next", sheet)
     for n in slots:
         station.expect(line_of(f"P{n}-49", f"R{n}", "1"), f"load {n}", f"slot {n} released")
         station.expect(None, f"approve {n} Q{n}", f"slot {n} alternates: P{n}-0; P{n}-1;")
@@ -324,10 +335,9 @@ def set_up_a_large_machine(program, scans):
     assert station.finish() == 0
 
 
-with tempfile.TemporaryDirectory() as folder:
-    program = f"{folder}/station"
+with work:
     subprocess.run(["stet", "build", "demo/station.stet", "-o", program], check=True)
-    for check in (run_a_shift, lose_the_folder, tidy_the_folder, link_to_an_old_scan,
-                  link_to_a_used_scan, rename_an_unfinished_scan, tidy_finished_scans,
-                  restore_the_folder, change_jobs, change_alternates, set_up_a_large_machine):
-        check(program, pathlib.Path(tempfile.mkdtemp(dir=folder)))
+    for test in (run_a_shift, lose_the_folder, link_to_an_old_scan, link_to_a_used_scan,
+                 rename_an_unfinished_scan, tidy_finished_scans, restore_the_folder, change_jobs,
+                 change_alternates, set_up_a_large_machine):
+        test()
