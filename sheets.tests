@@ -77,6 +77,13 @@ test "a blank row is skipped, however many cells it has" {
   )
 }
 
+test "only an empty line is skipped above the headings, and a space isn't an empty cell" {
+  sheet = "{header}1,F-1,R10K,R10K-B\n2,F-2,R10K,R10K-B\n"
+  expect Setup.parse("\n{sheet}").slots() == [1, 2]
+  expect_unreadable(",,,\n{sheet}", "it has no slot column")
+  expect_unreadable("{sheet}, ,,\n", "line 4")
+}
+
 // A blank row has a Bool for each cell, which says whether that's written as "" or as nothing.
 test "no blank rows below the headings change how a sheet is read" (
   blanks: List<(Size, List<Bool>)>,

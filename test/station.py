@@ -31,6 +31,8 @@ RESISTOR, CAPACITOR = line_of("R10K", "A1", "5000"), line_of("C100N", "D1", "400
 
 NOT_SCANNED = "scan the reel's label first"
 UNREADABLE = "the scans can't be read"
+UNIDENTIFIED = "the feeder can't be identified"
+TOO_LATE = f"{UNIDENTIFIED}: the host didn't reply in time"
 
 
 class Station:
@@ -125,10 +127,9 @@ def run_a_shift():
     port = station.listener.getsockname()[1]
     station.listener.shutdown(socket.SHUT_RDWR)
     station.listener.close()
-    unidentified = "slot 2 blocked: the feeder can't be identified"
     with socket.create_server(("127.0.0.1", port)):
-        expect(CAPACITOR, "load 2", f"{unidentified}: the host didn't reply in time")
-    expect(CAPACITOR, "load 2", unidentified)
+        expect(CAPACITOR, "load 2", f"slot 2 blocked: {TOO_LATE}")
+    expect(CAPACITOR, "load 2", f"slot 2 blocked: {UNIDENTIFIED}")
     assert station.status == "waiting for [2]" and station.finish() == 1
 
 
@@ -170,6 +171,27 @@ def link_to_a_used_scan():
     station.expect(None, "unload 1", "slot 1 blocked")
     (scans / "latest.label").symlink_to(used.name)
     station.expect(None, "load 2", f'slot 2 blocked: {UNREADABLE}: "latest.label"')
+    assert station.finish() == 1
+
+
+def make_a_folder_or_a_pipe_with_a_scans_name():
+    for make in (os.mkdir, os.mkfifo):
+        scans = new_folder()
+        station = twin_station(scans)
+        make(scans / "x.label")
+        station.expect(A1, "load 1", f'slot 1 blocked: {UNREADABLE}: "x.label"')
+        station.expect(A1, "load 1", f"slot 1 blocked: {NOT_SCANNED}")
+        station.expect(A1, "load 1", "slot 1 released: R10K from A1")
+        assert station.finish() == 1
+
+
+def leave_stray_files():
+    scans = new_folder()
+    station = twin_station(scans)
+    scan(scans, B1, name="2.LABEL")
+    station.expect(A1, "load 1", "slot 1 released: R10K from A1")
+    scan(scans, B1, name="._3.label")
+    station.expect(C1, "load 2", "slot 2 blocked: different labels were scanned")
     assert station.finish() == 1
 
 
@@ -240,6 +262,32 @@ def restore_the_folder():
         station.expect(None, "load 1", f"slot 1 blocked: {NOT_SCANNED}")
         station.expect(A1, "load 1", "slot 1 released: R10K from A1")
         assert station.finish() == 1
+
+
+def reply_too_late():
+    class SlowAboutSlot2(dict):
+        def __getitem__(self, slot):
+            if slot == "2":
+                time.sleep(6)
+            return super().__getitem__(slot)
+
+    station = twin_station(new_folder(), SlowAboutSlot2({"1": "F-1", "2": "F-1"}))
+    station.expect(A1, "load 1", "slot 1 released: R10K from A1")
+    station.expect(C1, "load 2", f"slot 2 blocked: {TOO_LATE}")
+    assert station.status == "waiting for [2]"
+
+    # The host takes one question at a time, so it has sent the late reply before it answers this.
+    station.expect(B1, "splice 1", "slot 1 released: R10K-B from B1")
+    assert station.finish() == 1
+
+
+def start_with_a_bad_next_sheet():
+    bad_sheet = write_sheet("slot,feeder,part,alternates\n1,F-1,A,\n1,F-2,B,\n")
+    run = subprocess.run(
+        [program, write_sheet(TWIN_SHEET), new_folder(), "--port", "7070", "--next", bad_sheet],
+        stdin=subprocess.DEVNULL, capture_output=True, text=True, timeout=30)
+    assert "the setup sheet lists slot 1 twice" in run.stderr, run.stderr
+    assert run.returncode == 1 and run.stdout == ""
 
 
 def change_jobs():
@@ -338,6 +386,8 @@ def set_up_a_large_machine():
 with work:
     subprocess.run(["stet", "build", "demo/station.stet", "-o", program], check=True)
     for test in (run_a_shift, lose_the_folder, link_to_an_old_scan, link_to_a_used_scan,
-                 rename_an_unfinished_scan, tidy_finished_scans, restore_the_folder, change_jobs,
-                 change_alternates, set_up_a_large_machine):
+                 make_a_folder_or_a_pipe_with_a_scans_name, leave_stray_files,
+                 rename_an_unfinished_scan, tidy_finished_scans, restore_the_folder, reply_too_late,
+                 start_with_a_bad_next_sheet, change_jobs, change_alternates,
+                 set_up_a_large_machine):
         test()

@@ -1,5 +1,8 @@
 import feeders { FeederHost, Job, PartNumber, Preview, ReelId, Scanner, Setup, Slot }
-import ./bench { blocked, ids_on, load, reel_of, running_id, running_job, splice, unanswered }
+import ./bench {
+  blocked, ids_on, job_with_a1, load, reel_of, running_id, running_job, splice, twin_sheet,
+  unanswered,
+}
 
 with feeders
 
@@ -122,4 +125,15 @@ test "a slot whose tape has a withdrawn part, anywhere along it, has to be loade
   expect splice(edit job, 1, "R10K", "D1") fails :not_loaded
   load(edit job, 1, "R10K", "D1")
   expect job.is_ready()
+}
+
+test "a load in place of a splice hides the earlier reels from a withdrawal" {
+  var job = job_with_a1(twin_sheet)
+  splice(edit job, 1, "R10K-B", "B1")
+  load(edit job, 1, "R10K", "C1")
+  expect ids_on(job, 1) == ["C1"]
+
+  job.withdraw(1, "R10K-B")
+  load(edit job, 2, "R10K-B", "B1")
+  expect running_id(job, 1) == "C1" and running_id(job, 2) == "B1"
 }

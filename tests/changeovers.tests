@@ -1,7 +1,7 @@
 import feeders { FeederHost, Preview, Scanner, Setup }
 import ./bench {
-  blocked, five_slot_sheet, ids_on, load, reel_of, running_id, running_job, splice, unanswered,
-  watch,
+  blocked, five_slot_sheet, ids_on, job_with_a1, load, reel_of, running_id, running_job, splice,
+  twin_sheet, unanswered, watch,
 }
 
 with feeders
@@ -43,6 +43,16 @@ test "a slot isn't kept with a wrong reel in the middle of its tape, or after a 
   expect job.preview(new_sheet()) == Preview { keep: [], load: [6, 2, 1, 3, 5], clear: [4] }
   expect watch(() => job.change_over(new_sheet())) == ([], [])
   for slot in 1..=6 { expect job.tape(slot) == [] }
+}
+
+test "a preview doesn't clear a slot whose tape was forgotten" {
+  var job = job_with_a1(twin_sheet)
+  load(edit job, 2, "R10K", "C1")
+  next = Setup.parse("slot,feeder,part,alternates\n1,F-1,R10K,R10K-B\n")
+  expect job.preview(next) == Preview { keep: [1], load: [], clear: [2] }
+
+  expect job.load(2) fails :no_scan
+  expect job.preview(next) == Preview { keep: [1], load: [], clear: [] }
 }
 
 test "waiting slots are kept, and go on waiting under the new sheet" {
