@@ -38,10 +38,10 @@ fn Sheet.rows(self) -> List<SlotSetup> {
   }
 }
 
-fn Sheet.row(self, slot: Slot) -> SlotSetup? { @rows().first_where(row => row.slot == slot) }
+fn row_in(rows: [SlotSetup], slot: Slot) -> SlotSetup? { rows.first_where(row => row.slot == slot) }
 
-fn Sheet.feeder_of(self, slot: Slot) -> FeederId {
-  @row(slot)?.feeder else FeederId("SPARE-{slot}")
+fn feeder_in(rows: [SlotSetup], slot: Slot) -> FeederId {
+  row_in(rows, slot)?.feeder else FeederId("SPARE-{slot}")
 }
 
 fn fits(row: SlotSetup, reel: Reel) -> Bool {
@@ -118,11 +118,11 @@ fn Check.other_slot(self) -> Int { @slot % 3 + 1 }
 
 fn Check.is_swapped(self) -> Bool { @feeder_fault is some(:swapped | :swapped_and_misplaced) }
 
-fn stage(check: Check, sheet: Sheet) {
+fn stage(check: Check, rows: [SlotSetup]) {
   FeederHost.is_down = check.feeder_fault == :host_down
   is_misplaced = check.feeder_fault is some(:misplaced | :swapped_and_misplaced)
   FeederHost.identities[check.slot] = Identity {
-    feeder: sheet.feeder_of(if check.is_swapped() { check.other_slot() } else { check.slot }),
+    feeder: feeder_in(rows, if check.is_swapped() { check.other_slot() } else { check.slot }),
     slot: if is_misplaced { check.other_slot() } else { check.slot },
   }
 
@@ -148,15 +148,15 @@ fn stage(check: Check, sheet: Sheet) {
   }
 }
 
-fn reply_about(slot: Slot, replies: Replies, sheet: Sheet) -> FeederHost.identify {
-  own = Identity { feeder: sheet.feeder_of(slot), slot }
+fn reply_about(slot: Slot, replies: Replies, rows: [SlotSetup]) -> FeederHost.identify {
+  own = Identity { feeder: feeder_in(rows, slot), slot }
   (_, reply) = replies.first_where(pair => pair.0 == slot) else return :found(own)
   match reply {
     :empty => :empty
     :stranger => :found(Identity { ..own, feeder: "STRANGER" })
     :misplaced => :found(Identity { ..own, slot: slot % 5 + 1 })
-    :feeder_of(other) => :found(Identity { ..own, feeder: sheet.feeder_of(other) })
-    :late_feeder_of(other) => :cut_short(:found(Identity { ..own, feeder: sheet.feeder_of(other) }))
+    :feeder_of(other) => :found(Identity { ..own, feeder: feeder_in(rows, other) })
+    :late_feeder_of(other) => :cut_short(:found(Identity { ..own, feeder: feeder_in(rows, other) }))
     :unreachable => :unreachable("down")
     :garbled => :garbled
     :malformed => :malformed
@@ -168,7 +168,6 @@ fn reply_about(slot: Slot, replies: Replies, sheet: Sheet) -> FeederHost.identif
 data ModelSlot { is_running: Bool = false, is_waiting: Bool = false, tape: List<Reel> = [] }
 
 data Model {
-  sheet: Sheet,
   // The sheet's rows, with the approvals and withdrawals since it came into use.
   rows: List<SlotSetup>,
   slots: List<ModelSlot>,
@@ -192,14 +191,14 @@ fn Model.read_scan(edit self, check: Check) {
 }
 
 fn Model.match_setup(edit self, check: Check) {
-  row = @rows.first_where(each => each.slot == check.slot) else fail Refusal.unknown_slot
+  row = row_in(@rows, check.slot) else fail Refusal.unknown_slot
   if check.is_swapped() { @slots[check.other_slot()] = ModelSlot {} }
   if check.feeder_fault is some(fault) {
     fail match fault {
       :missing => Refusal.no_feeder
       :host_down => :host_failed("the host is down")
       :misplaced | :swapped_and_misplaced => :mismatch(:wrong_slot(check.other_slot()))
-      :swapped => :mismatch(:wrong_feeder(row.feeder, @sheet.feeder_of(check.other_slot())))
+      :swapped => :mismatch(:wrong_feeder(row.feeder, feeder_in(@rows, check.other_slot())))
     }
   }
 
@@ -241,7 +240,7 @@ fn Model.splice(edit self, check: Check) {
 
 // Returns the report, and the slots that were asked about.
 fn Model.roll_call(edit self, replies: Replies) -> (List<BlockedSlot>, List<Slot>) {
-  rows = @sheet.rows().filter(row => not @slots[row.slot].tape.is_empty())
+  rows = @rows.filter(row => not @slots[row.slot].tape.is_empty())
   var causes = List<BlockedSlot>(), unanswered = List<Slot>(), asked = List<Slot>()
   var is_canceled = false
   for row in rows {
@@ -251,7 +250,7 @@ fn Model.roll_call(edit self, replies: Replies) -> (List<BlockedSlot>, List<Slot
     is_asking = not is_canceled and asked.last_items(3).count(each => unanswered.has(each)) < 3
     if is_asking { asked.push(slot) }
     reply: FeederHost.identify = if is_asking {
-      reply_about(slot, replies, @sheet)
+      reply_about(slot, replies, @rows)
     } else {
       :canceled
     }
@@ -297,14 +296,14 @@ fn Model.preview(self, next: Sheet) -> Preview {
   for row in next.rows() {
     state = @slots[row.slot]
     is_kept = (state.is_running or state.is_waiting)
-      and @sheet.feeder_of(row.slot) == row.feeder
+      and feeder_in(@rows, row.slot) == row.feeder
       and state.tape.all(reel => fits(row, reel))
 
     if is_kept { preview.keep.push(row.slot) } else { preview.load.push(row.slot) }
   }
 
-  for row in @sheet.rows() {
-    if not @slots[row.slot].tape.is_empty() and next.row(row.slot) is none {
+  for row in @rows {
+    if not @slots[row.slot].tape.is_empty() and row_in(next.rows(), row.slot) is none {
       preview.clear.push(row.slot)
     }
   }
@@ -318,7 +317,6 @@ fn Model.change_sheet(edit self, next: Sheet) {
     if not kept.has(slot) { @slots[slot] = ModelSlot {} }
   }
 
-  @sheet = next
   @rows = next.rows()
 }
 
@@ -339,7 +337,7 @@ fn Model.withdraw(edit self, slot: Slot, part: PartNumber) {
 fn expect_roll_call(edit model: Model, replies: Replies, act: fn() -> List<BlockedSlot>) {
   (report, asked) = model.roll_call(replies)
   for slot in asked {
-    FeederHost.identify.answer_next(reply_about(slot, replies, model.sheet))
+    FeederHost.identify.answer_next(reply_about(slot, replies, model.rows))
   }
 
   expect watch(act) == (report, asked)
@@ -354,15 +352,15 @@ fn run_shift(steps: [Step], sheet: Sheet = :two_slots) {
   // The last shift may have ended with a scan that couldn't be read.
   Scanner.waiting.clear()
   var job = Job.new(Setup.new(sheet.rows()))
-  var model = Model { sheet, rows: sheet.rows(), slots: List.filled(6, ModelSlot {}) }
+  var model = Model { rows: sheet.rows(), slots: List.filled(6, ModelSlot {}) }
   for step in steps {
     match step {
       :load(check) => {
-        stage(check, model.sheet)
+        stage(check, model.rows)
         expect refusal_of(() => job.load(check.slot)) == refusal_of(() => model.load(check))
       }
       :splice(check) => {
-        stage(check, model.sheet)
+        stage(check, model.rows)
         expect refusal_of(() => job.splice(check.slot)) == refusal_of(() => model.splice(check))
       }
       :unload(slot) => {
@@ -393,13 +391,12 @@ fn run_shift(steps: [Step], sheet: Sheet = :two_slots) {
       expect job.is_blocked(slot) == not expected.is_running
       expect job.tape(slot) == expected.tape
       if job.release(slot) is some(release) {
-        expect release.slot() == slot and release.feeder() == model.sheet.feeder_of(slot)
+        expect release.slot() == slot and release.feeder() == feeder_in(model.rows, slot)
         expect release.reel() == expected.tape.last()
       }
     }
 
-    blocked =
-      model.sheet.rows().map(row => row.slot).filter(slot => not model.slots[slot].is_running)
+    blocked = model.rows.map(row => row.slot).filter(slot => not model.slots[slot].is_running)
     expect job.blocked_slots() == blocked
     expect job.is_ready() == blocked.is_empty()
   }
