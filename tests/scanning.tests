@@ -1,34 +1,20 @@
 // Runs jobs on a real DropFolder, over a fake disk.
 
 import feeders { FakeFeederHost, FeederHost, ReelId, Scanner }
-import file_details
-import grants
 import io
-import system { Disk, FakeDisk, FileTime, Fs }
+import system { Disk, FakeDisk, Fs }
 import tasks
 import unix { FileControl, FileInfo }
-import feeders/drop_folder { DropFolder }
 import ./bench { label_a1, label_b1, new_job, reel_of, twin_sheet }
+import ./fake_folder { append, drop, drop_dated, open_empty_folder, open_folder }
 
 with FeederHost = FakeFeederHost {}, Fs, Disk, FileInfo, FileControl = FakeDisk.new()
 
-fn open_folder() -> DropFolder {
-  io.make_folders("scans")
-  DropFolder.open(grants.readable("scans"))
-}
-
-fn scan(id: ReelId) {
-  Fs.write_file("scans/{id}.label", reel_of("R10K", id).label())
-}
-
-fn drop_dated(name: Str, label: Str, time: Moment) {
-  Fs.write_file("scans/{name}", label)
-  file_details.set_times("scans/{name}", FileTime.of(time), FileTime.of(time))
-}
+fn scan(id: ReelId) { drop("{id}.label", reel_of("R10K", id).label()) }
 
 test "a scan that was missed while the folder was away releases no other slot, in any job" {
   var job = new_job(twin_sheet)
-  with Scanner = open_folder() {
+  with Scanner = open_empty_folder() {
     scan("A1")
     io.rename("scans", "away")
     expect job.load(1) fails :scanner_failed(_)
@@ -45,7 +31,7 @@ test "a scan that was missed while the folder was away releases no other slot, i
 
 // The folder never hears of such a check, so only its job, or opening it again, can stop the scan.
 test "the scan of a check that was canceled before it began releases no other slot" {
-  var job = new_job(twin_sheet), folder = open_folder()
+  var job = new_job(twin_sheet), folder = open_empty_folder()
   scan("A1")
   with Scanner = edit folder {
     tasks.limit_waits(0s, () => { expect job.load(1) fails :canceled })
@@ -60,7 +46,7 @@ test "the scan of a check that was canceled before it began releases no other sl
 }
 
 test "a job carries on with a restored folder that's opened again, and its old scans don't count" {
-  var job = new_job(twin_sheet), folder = open_folder()
+  var job = new_job(twin_sheet), folder = open_empty_folder()
   scan("C1")
   with Scanner = edit folder { job.load(2) }
   drop_dated("1.label", label_a1, Clock.now() - 1h)
@@ -79,7 +65,7 @@ test "a job carries on with a restored folder that's opened again, and its old s
 
 test "whatever fails, a slot that wasn't scanned for is never released" {
   var job = new_job(twin_sheet)
-  with Scanner = open_folder() {
+  with Scanner = open_empty_folder() {
     simulate(() => {
       scan("A1")
       job.load(1) catch _ {}
@@ -100,14 +86,14 @@ test "whatever fails, a slot that wasn't scanned for is never released" {
 
 test "whatever fails in a check, its scan releases no other slot once it's finished and renamed" {
   var job = new_job(twin_sheet)
-  with Scanner = open_folder() {
-    Fs.write_file("scans/1.label", label_a1)
+  with Scanner = open_empty_folder() {
+    drop("1.label", label_a1)
     simulate(() => {
       job.load(1) catch _ {}
     })
 
     job.unload(1)
-    if each(false, true) { file_details.append("scans/1.label", "\n", 0o644) }
+    if each(false, true) { append("1.label", "\n") }
     if each(false, true) { expect job.load(2) fails :no_scan }
 
     io.rename("scans/1.label", "scans/done-1.label")
@@ -117,7 +103,7 @@ test "whatever fails in a check, its scan releases no other slot once it's finis
 
 test "a check that finds no feeder still uses up its scan" {
   var job = new_job(twin_sheet)
-  with Scanner = open_folder() {
+  with Scanner = open_empty_folder() {
     scan("A1")
     FeederHost.identify.answer_next(each(:empty, :unreachable("down"), :garbled))
     expect job.load(1) fails :no_feeder | :host_failed(_)
@@ -127,7 +113,7 @@ test "a check that finds no feeder still uses up its scan" {
 
 test "a scan from over a minute ago is refused, and used up" {
   var job = new_job(twin_sheet)
-  with Scanner = open_folder() {
+  with Scanner = open_empty_folder() {
     drop_dated("1.label", label_a1, Clock.now() - 65s)
     expect job.load(1) fails :scan_too_old
     expect job.load(1) fails :no_scan
@@ -140,7 +126,7 @@ test "a scan from over a minute ago is refused, and used up" {
 
 test "a scan that's dated over a minute ahead is refused, even beside a fresh one" {
   var job = new_job(twin_sheet)
-  with Scanner = open_folder() {
+  with Scanner = open_empty_folder() {
     drop_dated("1.label", label_a1, Clock.now())
     job.load(1)
 
@@ -157,7 +143,7 @@ test "a scan that's dated over a minute ahead is refused, even beside a fresh on
 
 test "the scan of a reel that was put aside releases nothing an hour later" {
   var job = new_job(twin_sheet)
-  with Scanner = open_folder() {
+  with Scanner = open_empty_folder() {
     scan("A1")
     _ = tasks.sleep(1h)
     expect job.load(1) fails :scan_too_old
