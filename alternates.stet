@@ -5,8 +5,8 @@ part of feeders
 // Adds the part to the end of the slot's alternates, unless the slot already accepts it.
 pub fn Job.approve(edit self, slot: Slot, part: PartNumber) fails AlternateError uses nothing {
   claim succeeds == ((old @setup).get(slot) is not none)
-  claim if fails or (old self).allows(slot, part) { identical(self, old self) }
-  claim if (old @setup).get(slot) is some(row) and not (old self).allows(slot, part) {
+  claim if fails or (old @setup).allows(slot, part) { identical(self, old self) }
+  claim if (old @setup).get(slot) is some(row) and not (old @setup).allows(slot, part) {
     @has_alternates(row, row.alternates + [part])
   }
 
@@ -31,7 +31,7 @@ pub fn Job.withdraw(edit self, slot: Slot, part: PartNumber) fails AlternateErro
 
   // The part can't be loaded or spliced there, and none of it is left to run.
   claim if succeeds {
-    not @allows(slot, part) and every reel in @tape(slot) { reel.part != part }
+    not @setup.allows(slot, part) and every reel in @tape(slot) { reel.part != part }
   }
 
   // No slot is released, and only a reel of that part costs a load.
@@ -53,23 +53,12 @@ pub fn Job.withdraw(edit self, slot: Slot, part: PartNumber) fails AlternateErro
   @setup.replace_row(changed)
 }
 
-spec fn Job.allows(self, slot: Slot, part: PartNumber) -> Bool {
-  @setup.get(slot) is some(row) and (part == row.part or row.alternates.has(part))
-}
-
 // The row's slot now has these alternates, and the same feeder and main part.
 spec fn Job.has_alternates(self, before: SlotSetup, alternates: [PartNumber]) -> Bool {
   @setup.get(before.slot) is some(row)
     and row.feeder == before.feeder
     and row.part == before.part
     and row.alternates == alternates
-}
-
-// The slot is released, waiting or blocked as it was, with the same tape.
-spec fn Job.keeps_state_of(self, slot: Slot, before: Job) -> Bool {
-  identical(@release(slot), before.release(slot))
-    and @tape(slot) == before.tape(slot)
-    and @accepted.has(slot) == before.accepted.has(slot)
 }
 
 spec fn Job.keeps_all_but(self, slot: Slot, before: Job) -> Bool {

@@ -39,13 +39,6 @@ pub fn Job.change_over(edit self, take next: Setup) -> List<BlockedSlot> uses Fe
       or (@was_heard(slot) and (old @accepted).has(slot) and @tape(slot) == (old self).tape(slot))
   }
 
-  // No part of the old job is left where the new one doesn't take it.
-  claim every slot: Slot {
-    every reel in @tape(slot) {
-      next.get(slot) is some(row) and (reel.part == row.part or row.alternates.has(reel.part))
-    }
-  }
-
   claim every slot: Slot {
     if (old self).is_kept_by(next, slot) {
       @follows_replies(slot, (old self).tape(slot), true)
@@ -111,5 +104,5 @@ spec fn Job.is_kept_by(self, next: Setup, slot: Slot) -> Bool {
   @accepted.has(slot)
     and next.get(slot) is some(row)
     and @setup.get(slot)?.feeder == row.feeder
-    and every reel in @tape(slot) { reel.part == row.part or row.alternates.has(reel.part) }
+    and every reel in @tape(slot) { row.allows(reel.part) }
 }

@@ -69,12 +69,11 @@ pub unique type Job {
     @setup.get(slot) is some(row)
       and release.slot() == slot
       and release.feeder() == row.feeder
-      and (release.reel().part == row.part or row.alternates.has(release.reel().part))
+      and row.allows(release.reel().part)
   }
   // Nor is a wrong part ever accepted anywhere along a tape.
   claim every slot, tape in @tapes {
-    @setup.get(slot) is some(row)
-      and every reel in tape { reel.part == row.part or row.alternates.has(reel.part) }
+    every reel in tape { @setup.allows(slot, reel.part) }
   }
   // Nor is an empty reel.
   claim every _, tape in @tapes {
@@ -118,7 +117,9 @@ pub unique type Job {
   // A withdrawn part stays out until an approval or a new sheet allows it again.
   claim every pub method except [approve, change_over] {
     every slot: Slot {
-      every part: PartNumber { (old self).allows(slot, part) or not @allows(slot, part) }
+      every part: PartNumber {
+        (old @setup).allows(slot, part) or not @setup.allows(slot, part)
+      }
     }
   }
 
@@ -376,8 +377,7 @@ spec fn Job.was_offered(self, reel: Reel, slot: Slot) -> Bool {
   was_scanned(reel)
     and were_scans_fresh()
     and not @has_missed_scans
-    and @setup.get(slot) is some(row)
-    and (reel.part == row.part or row.alternates.has(reel.part))
+    and @setup.allows(slot, reel.part)
     and reel.quantity > 0
     and every other: Slot { other == slot or not has_id(@tape(other), reel.id) }
 }
@@ -387,7 +387,7 @@ spec fn has_id(tape: [Reel], id: ReelId) -> Bool {
 }
 
 spec fn can_continue(tape: [Reel], reel: Reel) -> Bool {
-  tape.size > 0 and reel.quantity > 0 and every earlier in tape { earlier.id != reel.id }
+  tape.size > 0 and reel.quantity > 0 and not has_id(tape, reel.id)
 }
 
 // The host was asked about the slot, and didn't answer that the right feeder is in it.
@@ -413,13 +413,16 @@ spec fn Job.has_feeder_answered_elsewhere(self, slot: Slot) -> Bool {
     }
 }
 
+// The slot is released, waiting or blocked as it was, with the same tape.
+spec fn Job.keeps_state_of(self, slot: Slot, before: Job) -> Bool {
+  identical(@release(slot), before.release(slot))
+    and @tape(slot) == before.tape(slot)
+    and @accepted.has(slot) == before.accepted.has(slot)
+}
+
 // Every other slot is as it was, unless its feeder has just answered for this one.
 spec fn Job.differs_only_in(self, slot: Slot, before: Job) -> Bool {
   identical(@setup, before.setup) and every other: Slot {
-    other == slot
-      or @has_feeder_answered_elsewhere(other)
-      or (identical(@release(other), before.release(other))
-        and @tape(other) == before.tape(other)
-        and @accepted.has(other) == before.accepted.has(other))
+    other == slot or @has_feeder_answered_elsewhere(other) or @keeps_state_of(other, before)
   }
 }

@@ -13,7 +13,7 @@ sealed Sealed to host
 
 type Verified { setup: SlotSetup, identity: Identity, reel: Reel }
   claim @identity.feeder == @setup.feeder and @identity.slot == @setup.slot
-  claim @reel.part == @setup.part or @setup.alternates.has(@reel.part)
+  claim @setup.allows(@reel.part)
 
 // It's unique so that a station can't keep a copy for after the slot is blocked again.
 pub unique type Release { verified: Sealed<Verified> }
@@ -39,9 +39,7 @@ pub Mismatch is Shown {
 
 internal fn issue(setup: SlotSetup, identity: Identity, reel: Reel) -> Release fails Mismatch {
   claim succeeds
-    == (identity.slot == setup.slot
-      and identity.feeder == setup.feeder
-      and setup.accepts(reel.part))
+    == (identity.slot == setup.slot and identity.feeder == setup.feeder and setup.allows(reel.part))
   claim if succeeds {
     result.slot() == setup.slot and result.feeder() == setup.feeder
   }

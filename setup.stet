@@ -12,8 +12,14 @@ pub data SlotSetup {
 }
 
 pub fn SlotSetup.accepts(self, part: PartNumber) -> Bool {
-  claim result == (part == @part or any alternate in @alternates { alternate == part })
+  claim result == @allows(part)
 
+  part == @part or @alternates.has(part)
+}
+
+// What the claims mean by an acceptable part. It doesn't call `accepts`, so that a slip there can't
+// change them too.
+internal spec fn SlotSetup.allows(self, part: PartNumber) -> Bool {
   part == @part or @alternates.has(part)
 }
 
@@ -138,6 +144,10 @@ pub fn Setup.parse(sheet: Str) -> Setup fails SetupError {
 
   rows = sheets.read_rows(sheet) catch csv.ParseError(e) { fail :unreadable("{e}") }
   Setup.new(rows)
+}
+
+internal spec fn Setup.allows(self, slot: Slot, part: PartNumber) -> Bool {
+  @get(slot) is some(row) and row.allows(part)
 }
 
 spec fn is_index_of(slots: Map<FeederId, Slot>, rows: Map<Slot, SlotSetup>) -> Bool {
