@@ -36,7 +36,9 @@ pub fn Job.change_over(edit self, take next: Setup) -> List<BlockedSlot> uses Fe
   // No slot runs without its feeder's word, after a refused check, or with another tape.
   claim every slot: Slot {
     @is_blocked(slot)
-      or (@was_heard(slot) and (old @accepted).has(slot) and @tape(slot) == (old self).tape(slot))
+      or (@was_heard(slot)
+        and (old self).is_accepted(slot)
+        and @tape(slot) == (old self).tape(slot))
   }
 
   claim every slot: Slot {
@@ -64,7 +66,7 @@ fn Job.unload_all_but_kept(edit self, next: Setup) {
   claim identical(@setup, old @setup) and @has_missed_scans == old @has_missed_scans
   claim every slot: Slot {
     if (old self).is_kept_by(next, slot) {
-      @accepted.has(slot) and @tape(slot) == (old self).tape(slot)
+      @is_accepted(slot) and @tape(slot) == (old self).tape(slot)
     } else {
       @tape(slot).is_empty()
     }
@@ -81,7 +83,7 @@ fn Job.unload_all_but_kept(edit self, next: Setup) {
       if dropped[..at].has(each) {
         @tape(each).is_empty()
       } else {
-        @tape(each) == (old self).tape(each) and @accepted.has(each) == (old @accepted).has(each)
+        @tape(each) == (old self).tape(each) and @is_accepted(each) == (old self).is_accepted(each)
       }
     }
 
@@ -93,15 +95,16 @@ fn Job.can_keep(self, slot: Slot, next: Setup) -> Bool {
   claim result == @is_kept_by(next, slot)
 
   // Any reel on the tape might be the one that's running.
-  @accepted.has(slot)
+  @loaded.get(slot) is some(loaded)
+    and loaded.status is not :refused
     and @setup.get(slot) is some(row)
     and next.get(slot) is some(next_row)
     and next_row.feeder == row.feeder
-    and @tape(slot).all(reel => next_row.accepts(reel.part))
+    and loaded.tape.all(reel => next_row.accepts(reel.part))
 }
 
 spec fn Job.is_kept_by(self, next: Setup, slot: Slot) -> Bool {
-  @accepted.has(slot)
+  @is_accepted(slot)
     and next.get(slot) is some(row)
     and @setup.get(slot)?.feeder == row.feeder
     and every reel in @tape(slot) { row.allows(reel.part) }

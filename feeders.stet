@@ -51,47 +51,47 @@ pub port Scanner {
   take_scans() within 30s -> scanned(List<Scan>) | failed(io.Error)
 }
 
-// A job that's being set up or run. A slot is blocked unless the job holds a release for it.
+// A slot whose tape is known. Any other slot is blocked until it's loaded.
+unique type LoadedSlot {
+  // The reel that was loaded, and then each that was spliced on.
+  tape: List<Reel>,
+  status: Status,
+}
+
+// A loaded slot is blocked unless it's released.
+unique type Status =
+  | released(Release)
+  // Its last load or splice was accepted, but no roll call has heard its feeder since one began.
+  | waiting
+  // Its last splice was refused. The tape is kept, so that the operator can try another reel.
+  | refused
+
+// A job that's being set up or run.
 pub unique type Job {
   pub readonly setup: Setup,
-  releases: Map<Slot, Release>,
-  // The reels on each loaded feeder's tape, oldest first. A refused splice leaves these in place,
-  // so that the operator can try again with another reel.
-  tapes: Map<Slot, List<Reel>>,
-  // The slots whose last load or splice was accepted, and whose tapes have been kept since. One
-  // that has no release is waiting for a roll call to hear its feeder.
-  accepted: Set<Slot>,
+  loaded: Map<Slot, LoadedSlot>,
   // The last check couldn't take its scans, so they may still be waiting.
   has_missed_scans: Bool = false,
 }
   // No slot ever runs with a feeder or a part that the sheet doesn't give it.
-  claim every slot, release in @releases {
-    @setup.get(slot) is some(row)
-      and release.slot() == slot
-      and release.feeder() == row.feeder
-      and row.allows(release.reel().part)
+  claim every slot, loaded in @loaded {
+    if loaded.status is :released(release) { release.slot() == slot and fits(release, @setup) }
   }
-  // Nor is a wrong part ever accepted anywhere along a tape.
-  claim every slot, tape in @tapes {
-    every reel in tape { @setup.allows(slot, reel.part) }
-  }
-  // Nor is an empty reel.
-  claim every _, tape in @tapes {
-    every reel in tape { reel.quantity > 0 }
+  // Nor is a wrong part or an empty reel ever accepted anywhere along a tape.
+  claim every slot, loaded in @loaded {
+    every reel in loaded.tape { @setup.allows(slot, reel.part) and reel.quantity > 0 }
   }
   // No reel is in two slots: no two tapes share an id, and a slot runs from the end of its tape.
-  claim every slot, tape in @tapes {
-    every other, other_tape in @tapes {
-      other == slot or every reel in tape { not has_id(other_tape, reel.id) }
+  claim every slot, loaded in @loaded {
+    every other, other_loaded in @loaded {
+      other == slot or every reel in loaded.tape { not has_id(other_loaded.tape, reel.id) }
     }
   }
-  claim every slot, release in @releases {
-    @tapes.get(slot) is some(tape) and tape.last() == release.reel()
+  claim every _, loaded in @loaded {
+    if loaded.status is :released(release) { loaded.tape.last() == release.reel() }
   }
   // A slot only runs or waits with a reel on its tape.
-  claim every _, tape in @tapes { tape.size > 0 }
-  claim every slot in @accepted { @tapes.has(slot) }
-  claim every slot, _ in @releases { @accepted.has(slot) }
+  claim every _, loaded in @loaded { loaded.tape.size > 0 }
   // Even a method that's added later can't release a slot without a fresh scan and the feeder's
   // word. Only a roll call, which a changeover ends with, needs no scan.
   claim every pub method except [roll_call, change_over] {
@@ -103,9 +103,11 @@ pub unique type Job {
   }
   // No method at all lets a slot run or wait, except with the tape that its last check accepted.
   claim every pub method {
-    every slot in @accepted {
-      ((old @accepted).has(slot) and @tape(slot) == (old self).tape(slot))
-        or (@release(slot) is some(release) and was_just_seen(release))
+    every slot: Slot {
+      if @is_accepted(slot) {
+        ((old self).is_accepted(slot) and @tape(slot) == (old self).tape(slot))
+          or (@release(slot) is some(release) and was_just_seen(release))
+      }
     }
   }
   // Nor can one leave a slot loaded whose feeder has answered for another.
@@ -128,16 +130,19 @@ pub fn Job.new(take setup: Setup) -> Job {
   claim every slot: Slot { result.is_blocked(slot) and result.tape(slot).is_empty() }
   claim not result.has_missed_scans
 
-  Job { setup, releases: Map(), tapes: Map(), accepted: Set() }
+  Job { setup, loaded: Map() }
 }
 
 // Lends the slot's release, or returns none if the slot is blocked.
-pub fn Job.release(self, slot: Slot) -> read Release? { @releases.get(slot) }
+pub fn Job.release(self, slot: Slot) -> read Release? {
+  loaded = @loaded.get(slot) else return none
+  if loaded.status is :released(release) { release } else { none }
+}
 
 pub fn Job.is_blocked(self, slot: Slot) -> Bool { @release(slot) is none }
 
 // Returns the reel that was loaded in this slot, and then each that was spliced on.
-pub fn Job.tape(self, slot: Slot) -> [Reel] { @tapes.get(slot) else return [] }
+pub fn Job.tape(self, slot: Slot) -> [Reel] { (@loaded.get(slot) else return []).tape }
 
 // Returns the job's slots that are still blocked, in the sheet's order.
 pub fn Job.blocked_slots(self) -> List<Slot> {
@@ -160,7 +165,7 @@ pub fn Job.is_ready(self) -> Bool {
 // Checks the feeder in this slot and the reel that was just scanned, and unblocks the slot if they
 // match the setup. If it fails, the slot is blocked, even if it wasn't before.
 pub fn Job.load(edit self, slot: Slot) fails Refusal uses Clock, FeederHost, Scanner {
-  claim @is_blocked(slot) == fails and @accepted.has(slot) == succeeds
+  claim @is_blocked(slot) == fails and @is_accepted(slot) == succeeds
   claim @differs_only_in(slot, old self)
   claim Scanner.take_scans.calls.size == 1
   claim @has_missed_scans == not Scanner.take_scans returned :scanned(_)
@@ -188,7 +193,7 @@ pub fn Job.load(edit self, slot: Slot) fails Refusal uses Clock, FeederHost, Sca
 pub fn Job.splice(edit self, slot: Slot) fails Refusal uses Clock, FeederHost, Scanner {
   spec tape_before = (old self).tape(slot)
 
-  claim @is_blocked(slot) == fails and @accepted.has(slot) == succeeds
+  claim @is_blocked(slot) == fails and @is_accepted(slot) == succeeds
   claim @differs_only_in(slot, old self)
   claim Scanner.take_scans.calls.size == 1
   claim @has_missed_scans == not Scanner.take_scans returned :scanned(_)
@@ -212,8 +217,8 @@ pub fn Job.splice(edit self, slot: Slot) fails Refusal uses Clock, FeederHost, S
       or @was_feeder_in_doubt(slot)
   }
 
-  _ = @releases.swap_remove(slot)
-  @accepted.swap_remove(slot)
+  // This stands unless the splice is accepted.
+  if @loaded.has(slot) { @loaded[slot].status = :refused }
   scans = use_up_scans(edit @has_missed_scans)
   reel = scanned_reel(scans)
   if @tape(slot).is_empty() { fail :not_loaded }
@@ -222,12 +227,10 @@ pub fn Job.splice(edit self, slot: Slot) fails Refusal uses Clock, FeederHost, S
 
 // Blocks the slot until it's loaded again.
 pub fn Job.unload(edit self, slot: Slot) {
-  claim @is_blocked(slot) and @tape(slot).is_empty() and not @accepted.has(slot)
+  claim @is_blocked(slot) and @tape(slot).is_empty() and not @is_accepted(slot)
   claim @differs_only_in(slot, old self) and @has_missed_scans == old @has_missed_scans
 
-  _ = @releases.swap_remove(slot)
-  _ = @tapes.swap_remove(slot)
-  @accepted.swap_remove(slot)
+  _ = @loaded.swap_remove(slot)
 }
 
 // Finishes a load or a splice, and releases the slot if the feeder and the reel pass.
@@ -247,20 +250,23 @@ fn Job.add_to_tape(edit self, slot: Slot, reel: Reel, scans: [Scan]) fails Refus
     fail if holder == slot { :already_on_tape } else { :on_another_tape(holder) }
   }
 
-  @tapes.get_or_insert(slot, []).push(reel)
-  @accepted.add(slot)
-  @releases[slot] = release
+  if @loaded.has(slot) {
+    @loaded[slot].tape.push(reel)
+    @loaded[slot].status = :released(release)
+  } else {
+    @loaded[slot] = LoadedSlot { tape: [reel], status: :released(release) }
+  }
 }
 
 // Returns the slot whose tape has this reel, whether or not it's blocked.
 fn Job.slot_holding(self, id: ReelId) -> Slot? {
   claim if result is some(slot) { has_id(@tape(slot), id) }
   claim if result is none {
-    every _, tape in @tapes { not has_id(tape, id) }
+    every _, loaded in @loaded { not has_id(loaded.tape, id) }
   }
 
-  for slot, tape in @tapes {
-    if tape.any(reel => reel.id == id) { return slot }
+  for slot, loaded in @loaded {
+    if loaded.tape.any(reel => reel.id == id) { return slot }
   }
 
   none
@@ -333,6 +339,18 @@ fn Job.verify(edit self, slot: Slot, reel: Reel, scans: [Scan]) -> Release fails
   // A scan's minute may have run out while the host was answering.
   refuse_if_too_old(scans)
   release
+}
+
+// The release is of the feeder that the sheet gives its slot, and of a part that it allows there.
+spec fn fits(release: Release, setup: Setup) -> Bool {
+  setup.get(release.slot()) is some(row)
+    and release.feeder() == row.feeder
+    and row.allows(release.reel().part)
+}
+
+// The slot is released or waiting.
+spec fn Job.is_accepted(self, slot: Slot) -> Bool {
+  @loaded.get(slot) is some(loaded) and loaded.status is :released(_) | :waiting
 }
 
 // The release is of the feeder that has just answered, and of the only label that was just scanned.
@@ -417,7 +435,7 @@ spec fn Job.has_feeder_answered_elsewhere(self, slot: Slot) -> Bool {
 spec fn Job.keeps_state_of(self, slot: Slot, before: Job) -> Bool {
   identical(@release(slot), before.release(slot))
     and @tape(slot) == before.tape(slot)
-    and @accepted.has(slot) == before.accepted.has(slot)
+    and @is_accepted(slot) == before.is_accepted(slot)
 }
 
 // Every other slot is as it was, unless its feeder has just answered for this one.

@@ -15,12 +15,14 @@ pub fn Job.roll_call(edit self) -> List<BlockedSlot> uses FeederHost {
   // No slot runs without its feeder's word, after a refused check, or with another tape.
   claim every slot: Slot {
     @is_blocked(slot)
-      or (@was_heard(slot) and (old @accepted).has(slot) and @tape(slot) == (old self).tape(slot))
+      or (@was_heard(slot)
+        and (old self).is_accepted(slot)
+        and @tape(slot) == (old self).tape(slot))
   }
 
   // Only the host's word that a feeder has gone costs a rescan.
   claim every slot: Slot {
-    @follows_replies(slot, (old self).tape(slot), (old @accepted).has(slot))
+    @follows_replies(slot, (old self).tape(slot), (old self).is_accepted(slot))
   }
 
   claim if was_always_answered() {
@@ -35,13 +37,13 @@ pub fn Job.roll_call(edit self) -> List<BlockedSlot> uses FeederHost {
   rows = @setup.row_list()
 
   // Each release has to be earned again, so stopping early leaves the remaining slots blocked.
-  @releases.clear()
+  @take_back_releases()
 
   var reasons = Map<Slot, BlockReason>(), unanswered_in_a_row = 0
   for at, row in rows {
     invariant identical(@setup, old @setup) and @has_missed_scans == old @has_missed_scans
     invariant every each: Slot {
-      @follows_replies(each, (old self).tape(each), (old @accepted).has(each))
+      @follows_replies(each, (old self).tape(each), (old self).is_accepted(each))
     }
 
     invariant if was_always_answered() {
@@ -70,11 +72,18 @@ pub fn Job.roll_call(edit self) -> List<BlockedSlot> uses FeederHost {
   }
 
   prove every each: Slot {
-    @follows_replies(each, (old self).tape(each), (old @accepted).has(each))
+    @follows_replies(each, (old self).tape(each), (old self).is_accepted(each))
   }
 
   blocked = loaded.filter(slot => @is_blocked(slot))
   blocked.map(slot => BlockedSlot { slot, reason: reasons.get(slot) else :unanswered })
+}
+
+// Makes each released slot wait.
+fn Job.take_back_releases(edit self) {
+  for _, edit loaded in @loaded {
+    if loaded.status is :released(_) { loaded.status = :waiting }
+  }
 }
 
 // Returns the slots that have tapes, in the sheet's order.
@@ -99,10 +108,9 @@ fn Job.hear(
     return @forget(slot, :mismatch(mismatch), edit reasons)
   }
 
-  if @accepted.has(slot) {
-    @releases[slot] = release
-  } else {
-    reasons[slot] = :needs_splice_or_load
+  match @loaded[slot].status {
+    :released(_) | :waiting => @loaded[slot].status = :released(release)
+    :refused => reasons[slot] = :needs_splice_or_load
   }
 }
 
@@ -115,10 +123,10 @@ fn Job.forget(edit self, slot: Slot, reason: BlockReason, edit reasons: Map<Slot
 // The slot came to a roll call with this tape, and was released or waiting if `was_accepted`.
 spec fn Job.follows_replies(self, slot: Slot, tape: [Reel], was_accepted: Bool) -> Bool {
   if @was_found_gone(slot) {
-    @tape(slot).is_empty() and not @accepted.has(slot) and @is_blocked(slot)
+    @tape(slot).is_empty() and not @is_accepted(slot) and @is_blocked(slot)
   } else {
     @tape(slot) == tape
-      and @accepted.has(slot) == was_accepted
+      and @is_accepted(slot) == was_accepted
       and @is_blocked(slot) == not (was_accepted and @was_heard(slot))
   }
 }

@@ -40,13 +40,13 @@ Driver is Machine { fn unblock(self, release: Release) { Console.print("{release
 expect_refused private-field '' '_ = Release {}'
 expect_refused not-listed 'import feeders/releases' '_ = releases.issue'
 expect_refused not-yours 'port Forger { forge() -> Release }' ''
-expect_refused private-field '' '_ = job.releases.size'
+expect_refused private-field '' '_ = job.loaded.size'
 expect_refused private-field '' 'job.setup = Setup.parse("")'
 expect_refused unmet-trait '' '_ = copy (job.release(1) else return)'
 expect_refused borrow-conflict '' 'kept = job.release(1) else return
   job.unload(1)
   Console.print("{kept.slot()}")'
-expect_refused private-field '' 'job.accepted.add(1)'
+expect_refused private-field '' 'job.loaded[1].status = :waiting'
 
 # Only the job may change its setup, since it has to look at the slot's tape too.
 expect_refused not-public '' 'job.setup.replace_row(job.setup.get(1) else return)'
