@@ -61,7 +61,7 @@ unique type LoadedSlot {
 // A loaded slot is blocked unless it's released.
 unique type Status =
   | released(Release)
-  // Its last load or splice was accepted, but no roll call has heard its feeder since one began.
+  // Its last load or splice was accepted, but the last roll call didn't hear its feeder.
   | waiting
   // Its last splice was refused. The tape is kept, so that the operator can try another reel.
   | refused
@@ -184,8 +184,8 @@ pub fn Job.load(edit self, slot: Slot) fails Refusal uses Clock, FeederHost, Sca
   }
 
   @unload(slot)
-  scans = use_up_scans(edit @has_missed_scans)
-  @add_to_tape(slot, scanned_reel(scans), scans)
+  release = @check(slot, :load)
+  @add_to_tape(release)
 }
 
 // Checks the reel that was just scanned as the next on a loaded slot's tape. If it fails, the slot
@@ -217,12 +217,13 @@ pub fn Job.splice(edit self, slot: Slot) fails Refusal uses Clock, FeederHost, S
       or @was_feeder_in_doubt(slot)
   }
 
-  // This stands unless the splice is accepted.
-  if @loaded.has(slot) { @loaded[slot].status = :refused }
-  scans = use_up_scans(edit @has_missed_scans)
-  reel = scanned_reel(scans)
-  if @tape(slot).is_empty() { fail :not_loaded }
-  @add_to_tape(slot, reel, scans)
+  @block(slot)
+  release = @check(slot, :splice) catch refusal {
+    if refusal.shows_feeder_moved() { @unload(slot) }
+    fail refusal
+  }
+
+  @add_to_tape(release)
 }
 
 // Blocks the slot until it's loaded again.
@@ -233,15 +234,29 @@ pub fn Job.unload(edit self, slot: Slot) {
   _ = @loaded.swap_remove(slot)
 }
 
-// Finishes a load or a splice, and releases the slot if the feeder and the reel pass.
-fn Job.add_to_tape(edit self, slot: Slot, reel: Reel, scans: [Scan]) fails Refusal {
-  claim if (old self).is_blocked(slot) { @is_blocked(slot) == fails }
+// Blocks the slot until a splice or a load is accepted, and keeps its tape.
+fn Job.block(edit self, slot: Slot) {
+  if @loaded.has(slot) { @loaded[slot].status = :refused }
+}
 
-  release = @verify(slot, reel, scans) catch refusal {
-    if refusal.shows_feeder_moved() { @unload(slot) }
-    fail refusal
-  }
+type CheckKind = load | splice
 
+// Returns a release for the reel that was just scanned, or else the first of these refusals that
+// applies. It changes no slot, except one whose feeder turns out to be in this one.
+fn Job.check(edit self, slot: Slot, kind: CheckKind) -> Release fails Refusal {
+  scans = use_up_scans(edit @has_missed_scans)
+  refuse_if_too_old(scans)
+  reel = scanned_reel(scans)
+  if kind is :splice and @tape(slot).is_empty() { fail :not_loaded }
+  row = copy (@setup.get(slot) else fail :unknown_slot)
+
+  reply = FeederHost.identify(slot)
+  if @other_slot_named_by(reply, slot) is some(home) { @unload(home) }
+  identity = identity_in(reply)
+  release = releases.issue(row, identity, reel) catch e { fail :mismatch(e) }
+
+  // A scan's minute may have run out while the host was answering.
+  refuse_if_too_old(scans)
   if reel.quantity == 0 { fail :empty_reel }
 
   // This is a running reel's label, scanned late or by mistake, and it says nothing of the new
@@ -250,6 +265,16 @@ fn Job.add_to_tape(edit self, slot: Slot, reel: Reel, scans: [Scan]) fails Refus
     fail if holder == slot { :already_on_tape } else { :on_another_tape(holder) }
   }
 
+  release
+}
+
+// Puts the release's reel on the end of its slot's tape, and releases the slot.
+fn Job.add_to_tape(edit self, take release: Release) {
+  proved require fits(release, @setup) and release.reel().quantity > 0
+  proved require every _, loaded in @loaded { not has_id(loaded.tape, release.reel().id) }
+
+  slot = release.slot()
+  reel = release.reel()
   if @loaded.has(slot) {
     @loaded[slot].tape.push(reel)
     @loaded[slot].status = :released(release)
@@ -292,8 +317,6 @@ fn use_up_scans(edit has_missed_scans: Bool) -> List<Scan> fails Refusal {
 }
 
 fn scanned_reel(scans: [Scan]) -> Reel fails Refusal {
-  refuse_if_too_old(scans)
-
   // A label that was scanned twice is harmless, but of two labels either might be the loaded
   // reel's.
   scan = scans.first() else fail :no_scan
@@ -306,11 +329,7 @@ fn refuse_if_too_old(scans: [Scan]) fails Refusal {
   if scans.any(scan => (now - scan.time).abs() > max_scan_age) { fail :scan_too_old }
 }
 
-// Asks who is in the slot, and unloads any other slot whose feeder that turns out to be.
-fn Job.identify(edit self, slot: Slot) -> Identity fails Refusal {
-  reply = FeederHost.identify(slot)
-  if @other_slot_named_by(reply, slot) is some(home) { @unload(home) }
-
+fn identity_in(take reply: FeederHost.identify) -> Identity fails Refusal {
   match reply {
     :found(identity) => identity
     :empty => fail :no_feeder
@@ -329,16 +348,6 @@ fn Job.other_slot_named_by(self, reply: FeederHost.identify, asked: Slot) -> Slo
   }
 
   none
-}
-
-fn Job.verify(edit self, slot: Slot, reel: Reel, scans: [Scan]) -> Release fails Refusal {
-  row = copy (@setup.get(slot) else fail :unknown_slot)
-  identity = @identify(slot)
-  release = releases.issue(row, identity, reel) catch e { fail :mismatch(e) }
-
-  // A scan's minute may have run out while the host was answering.
-  refuse_if_too_old(scans)
-  release
 }
 
 // The release is of the feeder that the sheet gives its slot, and of a part that it allows there.
