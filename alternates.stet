@@ -60,10 +60,3 @@ spec fn Job.has_alternates(self, before: SlotSetup, alternates: [PartNumber]) ->
     and row.part == before.part
     and row.alternates == alternates
 }
-
-spec fn Job.keeps_all_but(self, slot: Slot, before: Job) -> Bool {
-  @has_missed_scans == before.has_missed_scans and every other: Slot {
-    other == slot
-      or (@setup.get(other) == before.setup.get(other) and @keeps_state_of(other, before))
-  }
-}

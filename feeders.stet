@@ -229,7 +229,7 @@ pub fn Job.splice(edit self, slot: Slot) fails Refusal uses Clock, FeederHost, S
 // Blocks the slot until it's loaded again.
 pub fn Job.unload(edit self, slot: Slot) {
   claim @is_blocked(slot) and @tape(slot).is_empty() and not @is_accepted(slot)
-  claim @differs_only_in(slot, old self) and @has_missed_scans == old @has_missed_scans
+  claim identical(@setup, old @setup) and @keeps_all_but(slot, old self)
 
   _ = @loaded.swap_remove(slot)
 }
@@ -445,6 +445,14 @@ spec fn Job.keeps_state_of(self, slot: Slot, before: Job) -> Bool {
   identical(@release(slot), before.release(slot))
     and @tape(slot) == before.tape(slot)
     and @is_accepted(slot) == before.is_accepted(slot)
+}
+
+// Nothing has changed but this slot and its row.
+spec fn Job.keeps_all_but(self, slot: Slot, before: Job) -> Bool {
+  @has_missed_scans == before.has_missed_scans and every other: Slot {
+    other == slot
+      or (@setup.get(other) == before.setup.get(other) and @keeps_state_of(other, before))
+  }
 }
 
 // Every other slot is as it was, unless its feeder has just answered for this one.

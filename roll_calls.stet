@@ -81,6 +81,13 @@ pub fn Job.roll_call(edit self) -> List<BlockedSlot> uses FeederHost {
 
 // Makes each released slot wait.
 fn Job.take_back_releases(edit self) {
+  claim identical(@setup, old @setup) and @has_missed_scans == old @has_missed_scans
+  claim every slot: Slot {
+    @is_blocked(slot)
+      and @tape(slot) == (old self).tape(slot)
+      and @is_accepted(slot) == (old self).is_accepted(slot)
+  }
+
   for _, edit loaded in @loaded {
     if loaded.status is :released(_) { loaded.status = :waiting }
   }
@@ -102,6 +109,14 @@ fn Job.hear(
   edit reasons: Map<Slot, BlockReason>,
 ) {
   proved require @setup.get(row.slot) == row and @tape(row.slot).last() == reel
+  claim identical(@setup, old @setup) and @keeps_all_but(row.slot, old self)
+  claim if identity.slot == row.slot and identity.feeder == row.feeder {
+    @tape(row.slot) == (old self).tape(row.slot)
+      and @is_accepted(row.slot) == (old self).is_accepted(row.slot)
+      and @is_blocked(row.slot) == not @is_accepted(row.slot)
+  } else {
+    @tape(row.slot).is_empty()
+  }
 
   slot = row.slot
   release = releases.issue(row, identity, reel) catch mismatch {
@@ -116,6 +131,9 @@ fn Job.hear(
 
 // A tape is only forgotten once, so its slot's reason is the first cause.
 fn Job.forget(edit self, slot: Slot, reason: BlockReason, edit reasons: Map<Slot, BlockReason>) {
+  claim identical(@setup, old @setup) and @keeps_all_but(slot, old self)
+  claim @tape(slot).is_empty()
+
   if not @tape(slot).is_empty() { reasons[slot] = reason }
   @unload(slot)
 }
