@@ -8,6 +8,7 @@ import grants
 import io
 import system
 import ./feeders { Scan, Scanner }
+import ./used_scans { Beginning, UsedScans }
 
 // This is more than any barcode holds. It keeps a stray file from filling the station's memory.
 const max_scan_bytes = 8192
@@ -18,44 +19,23 @@ const unwritten = ascii_set("\0")
 
 pub unique type DropFolder {
   folder: grants.Readable,
-  // A name is never forgotten, or a folder that looked empty for a moment, as a share does when
-  // it's unmounted, would offer all of its old scans again.
-  used_names: Set<Text>,
-  // A scan that's renamed, as to mark it as done, is still the same scan.
-  used_files: Set<Fingerprint>,
-  // What each used file held, by its inode. One that was unfinished gets another size and time, and
-  // only this tells it from a new scan that has a removed one's inode.
-  beginnings: Map<Int, List<u8>>,
-  // The used names to look at again, since their files weren't found or had no line ending yet.
-  unsettled_names: Set<Text>,
+  used: UsedScans,
   // The folder that the last check listed, or none if it couldn't tell.
   last_listed: io.Stat?,
 }
 
-// What a rename leaves alone. The inode isn't enough, since a removed file's is given out again,
-// and the device is left out, since a share may get another each time it's mounted.
-data Fingerprint { inode: Int, size: Int, modified: (Int, Int) }
-
-// A file that no check has seen as it is now, and what the last used file with its inode held.
-data NewFile { name: Text, stat: io.Stat, earlier_beginning: List<u8>? }
+// A file that no check has seen as it is now, and how the last used file with its inode began.
+data NewFile { name: Text, stat: io.Stat, earlier_beginning: Beginning? }
 
 // `folder` is the only place that it can read. The scans that are already there are never used,
 // since they may be of any reel. Open it again if it's remade or restored, since that can't always
 // be noticed, and its old scans would then look new.
 pub fn DropFolder.open(take folder: grants.Readable) -> DropFolder fails io.Error uses files.read {
   claim if succeeds {
-    any scan_names returned names { names.all(name => result.used_names.has(name)) }
+    any scan_names returned names { names.all(name => result.used.names.has(name)) }
   }
 
-  var drop_folder = DropFolder {
-    folder,
-    used_names: Set(),
-    used_files: Set(),
-    beginnings: Map(),
-    unsettled_names: Set(),
-    last_listed: none,
-  }
-
+  var drop_folder = DropFolder { folder, used: UsedScans.new(), last_listed: none }
   _ = drop_folder.use_up_new_scans()
   drop_folder
 }
@@ -65,12 +45,12 @@ pub DropFolder is Scanner {
     // No name gives a scan twice, or after a check that couldn't list the folder.
     claim if result is :scanned(scans) {
       every scan in scans {
-        was_read(scan, old @used_names) and old @last_listed is not none
+        was_read(scan, old @used.names) and old @last_listed is not none
       }
     }
 
-    claim every name in old @used_names { @used_names.has(name) }
-    claim every scan_names returned names { names.all(name => @used_names.has(name)) }
+    claim every name in old @used.names { @used.names.has(name) }
+    claim every scan_names returned names { names.all(name => @used.names.has(name)) }
     claim @last_listed is none or scan_names returned _
 
     scans = @read_new_scans() catch error {
@@ -83,7 +63,7 @@ pub DropFolder is Scanner {
 
 fn DropFolder.read_new_scans(edit self) -> List<Scan> fails io.Error {
   claim if succeeds {
-    every scan in result { was_read(scan, old @used_names) }
+    every scan in result { was_read(scan, old @used.names) }
   }
 
   // All are used up before any is given, so that one bad file doesn't leave the rest for later.
@@ -106,8 +86,8 @@ fn read_scan(folder: grants.Readable, file: NewFile) -> Scan? fails io.Error {
 
   // Otherwise the contents may be those of a link or a used scan that has taken its name.
   if folder.stat(file.name) != file.stat { fail io.Error { path: file.name, reason: :changed } }
-  if file.earlier_beginning is some(beginning) {
-    if contents.size > beginning.size and contents.starts_with(beginning) { return none }
+  if file.earlier_beginning is some(beginning) and beginning.may_have_grown_into(contents) {
+    return none
   }
 
   Scan { label: contents.trim_chars(line_ending), time: file.stat.modified.moment() }
@@ -126,24 +106,19 @@ fn read_ordinary_file(folder: grants.Readable, name: Str, kind: system.FileKind)
 
 fn DropFolder.use_up_new_scans(edit self) -> List<NewFile> fails io.Error {
   claim if succeeds {
-    every file in result { not (old @used_names).has(file.name) }
+    every file in result { not (old @used.names).has(file.name) }
   }
 
   @last_listed = none
   folder_before = @folder.stat(".")
-  names = scan_names(@folder)
-  unsettled = names.filter(name => @unsettled_names.has(name))
-  new_names = names.filter(name => not @used_names.has(name))
-  @used_names.extend(new_names)
-  @unsettled_names.extend(new_names)
-
-  _ = @use_up_files(look_up(@folder, unsettled))
-  found = look_up(@folder, new_names)
+  names = @used.add_names(scan_names(@folder))
+  @look_again(names.unsettled)
+  found = look_up(@folder, names.new)
   new_files = @use_up_files(found)
 
   // A file that has just gone may be back under another name. And if another folder took this one's
   // place meanwhile, there's no telling which of the two was listed.
-  if found.size == new_names.size and is_same_folder(folder_before, @folder.stat(".")) {
+  if found.size == names.new.size and is_same_folder(folder_before, @folder.stat(".")) {
     @last_listed = folder_before
   }
 
@@ -171,39 +146,32 @@ fn DropFolder.use_up_files(edit self, entries: [io.Entry]) -> List<NewFile> {
   }
 
   var new_files = List<NewFile>()
-  for entry in entries {
-    @unsettled_names.swap_remove(entry.name)
-    if @used_files.has(fingerprint_of(entry.stat)) { continue }
-
-    earlier_beginning = @beginnings.swap_remove(entry.stat.inode)
+  for entry in @used.sift(entries) {
+    earlier_beginning = @used.beginning_at(entry.stat.inode)
     new_files.push(NewFile { name: entry.name, stat: entry.stat, earlier_beginning })
-    if beginning_of(@folder, entry) is some(beginning) {
-      if not beginning.ends_with("\n") { @unsettled_names.add(entry.name) }
-      @beginnings[entry.stat.inode] = beginning
-    }
+    @used.add_file(entry, read_beginning(@folder, entry))
   }
 
-  // They're added last, so that on a disk without inodes one new scan can't hide another.
-  for file in new_files { @used_files.add(fingerprint_of(file.stat)) }
   new_files
 }
 
+// Records what has become of these used scans, which may have been finished since their check.
+fn DropFolder.look_again(edit self, names: [Text]) fails io.Error {
+  for entry in @used.sift(look_up(@folder, names)) {
+    @used.add_file(entry, read_beginning(@folder, entry))
+  }
+}
+
 // Returns what had been written when the file was looked up, or none if it can't grow into a scan.
-fn beginning_of(folder: grants.Readable, entry: io.Entry) -> List<u8>? {
+fn read_beginning(folder: grants.Readable, entry: io.Entry) -> Beginning? {
   if entry.stat.kind is not :file or not (0 <= entry.stat.size <= max_scan_bytes) { return none }
 
-  // One that can't be read may have begun with anything.
-  contents = folder.read(entry.name, max_scan_bytes) catch _ { return some([]) }
-  contents.first_items(entry.stat.size).trim_end_chars(unwritten)
+  contents = folder.read(entry.name, max_scan_bytes) catch _ { return :unreadable }
+  :written(contents.first_items(entry.stat.size).trim_end_chars(unwritten))
 }
 
 fn scan_names(folder: grants.Readable) -> List<Text> fails io.Error {
   folder.list_names(".").filter(name => name.ends_with(".label"))
-}
-
-fn fingerprint_of(stat: io.Stat) -> Fingerprint {
-  modified = (stat.modified.seconds, stat.modified.subsecond_nanos)
-  Fingerprint { inode: stat.inode, size: stat.size, modified }
 }
 
 // A folder that's deleted and made again may have the same inode, and so pass for the old one.
