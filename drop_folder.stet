@@ -17,12 +17,14 @@ const line_ending = ascii_set("\r\n")
 // A writer may set a file's size first, and then the rest of it reads as zeros.
 const unwritten = ascii_set("\0")
 
-pub unique type DropFolder {
-  folder: grants.Readable,
-  used: UsedScans,
-  // The folder that the last check listed, or none if it couldn't tell.
-  last_listed: io.Stat?,
-}
+pub unique type DropFolder { folder: grants.Readable, used: UsedScans, last_listing: Listing }
+
+// A listing is whole if its check is sure to have used up every scan that was in this folder.
+type Listing = whole(folder: io.Stat) | in_doubt
+
+// A check is in doubt if any of its new files may be an old scan. It then gives no scan at all, and
+// the operator scans again. Such a file can't just be passed over, since it may be a wrong reel's.
+type Finding = scans(List<Scan>) | in_doubt
 
 // A file that no check has seen as it is now, and how the last used file with its inode began.
 data NewFile { name: Text, stat: io.Stat, earlier_beginning: Beginning? }
@@ -35,7 +37,7 @@ pub fn DropFolder.open(take folder: grants.Readable) -> DropFolder fails io.Erro
     any scan_names returned names { names.all(name => result.used.names.has(name)) }
   }
 
-  var drop_folder = DropFolder { folder, used: UsedScans.new(), last_listed: none }
+  var drop_folder = DropFolder { folder, used: UsedScans.new(), last_listing: :in_doubt }
   _ = drop_folder.use_up_new_scans()
   drop_folder
 }
@@ -45,52 +47,70 @@ pub DropFolder is Scanner {
     // No name gives a scan twice, or after a check that couldn't list the folder.
     claim if result is :scanned(scans) {
       every scan in scans {
-        was_read(scan, old @used.names) and old @last_listed is not none
+        was_read(scan, old @used.names) and old @last_listing is :whole(_)
       }
     }
 
     claim every name in old @used.names { @used.names.has(name) }
     claim every scan_names returned names { names.all(name => @used.names.has(name)) }
-    claim @last_listed is none or scan_names returned _
+    claim @last_listing is :in_doubt or scan_names returned _
 
-    scans = @read_new_scans() catch error {
+    finding = @read_new_scans() catch error {
       return if error.reason is :canceled { :canceled } else { :failed(error) }
     }
 
-    :scanned(scans)
+    match finding {
+      :scans(scans) => :scanned(scans)
+      :in_doubt => :scanned([])
+    }
   }
 }
 
-fn DropFolder.read_new_scans(edit self) -> List<Scan> fails io.Error {
-  claim if succeeds {
-    every scan in result { was_read(scan, old @used.names) }
+fn DropFolder.read_new_scans(edit self) -> Finding fails io.Error {
+  claim if succeeds and result is :scans(scans) {
+    every scan in scans { was_read(scan, old @used.names) }
   }
 
   // All are used up before any is given, so that one bad file doesn't leave the rest for later.
-  listed_before = @last_listed
+  listing_before = @last_listing
   new_files = @use_up_new_scans()
 
-  // Unless the last check listed this same folder, these may be the scans that were meant for it.
-  if not is_same_folder(listed_before, @last_listed) { return [] }
-  scans = new_files.filter_map(file => read_scan(@folder, file))
-
-  // A file that's in doubt can't just be passed over, since it may be a wrong reel's new scan.
-  if scans.size < new_files.size { [] } else { scans }
+  // Unless the last check used up this same folder, these may be the scans that were meant for it.
+  if not are_of_one_folder(listing_before, @last_listing) { return :in_doubt }
+  read_scans(@folder, new_files)
 }
 
-// Returns none if the file may be a used scan that has been written further since.
-fn read_scan(folder: grants.Readable, file: NewFile) -> Scan? fails io.Error {
-  claim if succeeds and result is some(scan) { was_read_from(scan, file.name) }
+// A folder that's deleted and made again may have the same inode, and so pass for the old one.
+fn are_of_one_folder(a: Listing, b: Listing) -> Bool {
+  a is :whole(first) and b is :whole(second) and first.is_same_file(second)
+}
 
-  contents = read_ordinary_file(folder, file.name, file.stat.kind)
-
-  // Otherwise the contents may be those of a link or a used scan that has taken its name.
-  if folder.stat(file.name) != file.stat { fail io.Error { path: file.name, reason: :changed } }
-  if file.earlier_beginning is some(beginning) and beginning.may_have_grown_into(contents) {
-    return none
+// Reads each new file for the second time. The first reading, in `read_beginning`, can't fail, so
+// that every file is used up whatever becomes of the check. This one gives the label, so any
+// trouble fails the check, even one that's in doubt already.
+fn read_scans(folder: grants.Readable, files: [NewFile]) -> Finding fails io.Error {
+  claim if succeeds and result is :scans(scans) {
+    every scan in scans {
+      any file in files { was_read_from(scan, file.name) }
+    }
   }
 
-  Scan { label: contents.trim_chars(line_ending), time: file.stat.modified.moment() }
+  var scans = List<Scan>(), is_in_doubt = false
+  for file in files {
+    contents = read_ordinary_file(folder, file.name, file.stat.kind)
+
+    // Otherwise the contents may be those of a link or a used scan that has taken its name.
+    if folder.stat(file.name) != file.stat { fail io.Error { path: file.name, reason: :changed } }
+
+    // It may be a used scan that has been written further since.
+    if file.earlier_beginning is some(beginning) and beginning.may_have_grown_into(contents) {
+      is_in_doubt = true
+    }
+
+    scans.push(Scan { label: contents.trim_chars(line_ending), time: file.stat.modified.moment() })
+  }
+
+  if is_in_doubt { :in_doubt } else { :scans(scans) }
 }
 
 // A symbolic link has its own time and inode, so it would make any old scan look new.
@@ -109,34 +129,48 @@ fn DropFolder.use_up_new_scans(edit self) -> List<NewFile> fails io.Error {
     every file in result { not (old @used.names).has(file.name) }
   }
 
-  @last_listed = none
+  // This stands if any step fails.
+  @last_listing = :in_doubt
   folder_before = @folder.stat(".")
   names = @used.add_names(scan_names(@folder))
   @look_again(names.unsettled)
   found = look_up(@folder, names.new)
-  new_files = @use_up_files(found)
-
-  // A file that has just gone may be back under another name. And if another folder took this one's
-  // place meanwhile, there's no telling which of the two was listed.
-  if found.size == names.new.size and is_same_folder(folder_before, @folder.stat(".")) {
-    @last_listed = folder_before
-  }
-
+  new_files = @use_up_files(found.entries)
+  @last_listing = judge_listing(@folder, folder_before, found)
   new_files
 }
 
-// Leaves out the names that have gone since they were listed.
-fn look_up(folder: grants.Readable, names: [Text]) -> List<io.Entry> fails io.Error {
+fn judge_listing(folder: grants.Readable, folder_before: io.Stat?, found: Found) -> Listing
+    fails io.Error {
+  // A file that has just gone may be back under another name.
+  if found.has_any_gone { return :in_doubt }
+
+  // If another folder took this one's place meanwhile, there's no telling which was listed.
+  folder_after = folder.stat(".")
+  if folder_before is some(before) and folder_after is some(after) and before.is_same_file(after) {
+    :whole(before)
+  } else {
+    :in_doubt
+  }
+}
+
+// The files that some listed names have, and whether any of them has gone since it was listed.
+data Found { entries: List<io.Entry> = [], has_any_gone: Bool = false }
+
+fn look_up(folder: grants.Readable, names: [Text]) -> Found fails io.Error {
   claim if succeeds {
-    every entry in result { names.has(entry.name) }
+    every entry in result.entries { names.has(entry.name) }
   }
 
-  var entries = List<io.Entry>()
+  var found = Found {}
   for name in names {
-    if folder.stat(name) is some(stat) { entries.push(io.Entry { name, stat }) }
+    match folder.stat(name) {
+      some(stat) => found.entries.push(io.Entry { name, stat })
+      none => found.has_any_gone = true
+    }
   }
 
-  entries
+  found
 }
 
 // Returns the files that haven't been used just as they are, under any name.
@@ -157,7 +191,7 @@ fn DropFolder.use_up_files(edit self, entries: [io.Entry]) -> List<NewFile> {
 
 // Records what has become of these used scans, which may have been finished since their check.
 fn DropFolder.look_again(edit self, names: [Text]) fails io.Error {
-  for entry in @used.sift(look_up(@folder, names)) {
+  for entry in @used.sift(look_up(@folder, names).entries) {
     @used.add_file(entry, read_beginning(@folder, entry))
   }
 }
@@ -172,11 +206,6 @@ fn read_beginning(folder: grants.Readable, entry: io.Entry) -> Beginning? {
 
 fn scan_names(folder: grants.Readable) -> List<Text> fails io.Error {
   folder.list_names(".").filter(name => name.ends_with(".label"))
-}
-
-// A folder that's deleted and made again may have the same inode, and so pass for the old one.
-fn is_same_folder(a: io.Stat?, b: io.Stat?) -> Bool {
-  a is some(first) and b is some(second) and first.is_same_file(second)
 }
 
 spec fn was_read(scan: Scan, used_names: Set<Text>) -> Bool {

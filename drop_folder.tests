@@ -240,7 +240,7 @@ test "no scan is given twice, whatever the disk does" {
 test "whatever the disk does in a check, its scan is never given later under another name" {
   var folder = open_empty_folder()
   drop("1.label", "lab")
-  _ = simulate(() => folder.read_new_scans() catch _ { [] })
+  _ = simulate(() => folder.read_new_scans() catch _ { :in_doubt })
   if each(false, true) { append("1.label", "el\n") }
   if each(false, true) { _ = take_from(edit folder) }
 
