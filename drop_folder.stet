@@ -134,16 +134,16 @@ fn DropFolder.use_up_new_scans(edit self) -> List<NewFile> fails io.Error {
   folder_before = @folder.stat(".")
   names = @used.add_names(scan_names(@folder))
   @look_again(names.unsettled)
-  found = look_up(@folder, names.new)
-  new_files = @use_up_files(found.entries)
-  @last_listing = judge_listing(@folder, folder_before, found)
+  Found { entries, has_any_gone } = look_up(@folder, names.new)
+  new_files = @use_up_files(entries)
+  @last_listing = judge_listing(@folder, folder_before, has_any_gone)
   new_files
 }
 
-fn judge_listing(folder: grants.Readable, folder_before: io.Stat?, found: Found) -> Listing
+fn judge_listing(folder: grants.Readable, folder_before: io.Stat?, has_any_gone: Bool) -> Listing
     fails io.Error {
   // A file that has just gone may be back under another name.
-  if found.has_any_gone { return :in_doubt }
+  if has_any_gone { return :in_doubt }
 
   // If another folder took this one's place meanwhile, there's no telling which was listed.
   folder_after = folder.stat(".")
@@ -174,7 +174,7 @@ fn look_up(folder: grants.Readable, names: [Text]) -> Found fails io.Error {
 }
 
 // Returns the files that haven't been used just as they are, under any name.
-fn DropFolder.use_up_files(edit self, entries: [io.Entry]) -> List<NewFile> {
+fn DropFolder.use_up_files(edit self, take entries: List<io.Entry>) -> List<NewFile> {
   claim every file in result {
     any entry in entries { entry.name == file.name }
   }

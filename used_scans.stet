@@ -57,9 +57,10 @@ internal fn UsedScans.add_names(edit self, listed: [Text]) -> NamesToLookUp {
 // Settles the names of the files that were found, and returns the ones to pass to `add_file`, which
 // are those that haven't been used just as they are. They're all picked before any is added, so
 // that on a disk without inodes one new scan can't hide another.
-internal fn UsedScans.sift(edit self, found: [io.Entry]) -> List<io.Entry> {
+internal fn UsedScans.sift(edit self, take found: List<io.Entry>) -> List<io.Entry> {
   for entry in found { @unsettled_names.swap_remove(entry.name) }
-  found.filter(entry => not @files.has(fingerprint_of(entry.stat)))
+  found.retain(entry => not @files.has(fingerprint_of(entry.stat)))
+  found
 }
 
 // Uses up a file. It has no beginning if it can't grow into a scan.
