@@ -7,7 +7,7 @@
 4. A label with a wrong check digit is never believed.
 5. Every slot starts blocked, and a check that fails for any reason leaves its slot blocked and the others as they were. Rule 9 is the only exception.
 6. Nothing but the package can make a release.
-7. A scan counts for one check only, and never once it's over 60 seconds old, however it's linked or renamed. If it was waiting when one of a job's checks ran, it never passes a later one, whatever calls come between. While the last reel is on a tape, its scan never passes the next reel, however late it comes, unless that's a new load of the same slot. This rule holds within the limits that README.md gives for the drop folder.
+7. A scan counts for one check only, and never once it's over 60 seconds old, however it's linked or renamed. If it was waiting when one of a job's checks ran, it never passes a later one, whatever calls come between. While the last reel is on a tape, its scan never passes the next reel, however late it comes, unless that's a new load of the same slot. This rule holds within the limits that README.md gives for scans.
 8. No reel id is ever on two tapes of a job.
 9. No slot stays released or waiting once its feeder has answered for another slot, within the host's 5 seconds, in a check, a roll call or a changeover.
 10. Only a roll call or a changeover releases a slot without a fresh scan. After either, a slot is released only if its own feeder answered from that slot during it, its last load or splice was accepted, and its tape has been kept since.
@@ -20,9 +20,8 @@
 - If a new file goes away between being listed and being looked up, that check and the next are refused as not scanned, since it may be back under another name. At the folder's opening, that costs the first check.
 - A scan with no line ending is looked at again by the next check. If it's finished by then, renaming or removing it afterward costs no extra scan.
 - Of several scans that wait for one check, all have to be the same label. If one of them is too old, that's the reason given, whatever the labels say, and the feeder isn't asked.
-- In a sheet, a slot may be written as `5.0`, but not as `5.000`, which may mean five thousand. A carriage return by itself counts as a line break. Below the headings, a row whose cells are all empty is skipped, however many it has. Every other row needs one cell for each heading.
-- A well-formed reply that arrives just as the check times out or is canceled doesn't pass it, but still blocks the slot whose feeder it names. So does one in a roll call, where the slot that was asked about is unanswered and keeps its tape, whatever that reply says.
+- In a sheet, a slot may be written as `5.0`, but not as `5.000`, which may mean five thousand. A carriage return by itself counts as a line break. Below the headings, a row whose cells are all empty is skipped, however many it has. Above them, only an empty line is. A cell that holds a space isn't empty. Every other row needs one cell for each heading.
 - A slot that the job doesn't use is always blocked.
-- A reel is known by the id on its label, whatever its part. It can't be spliced onto a tape that already has it. Being on another slot's tape is the last reason for a refusal, so the feeder is still asked.
+- A reel is known by the id on its label, whatever its part. Being on another slot's tape is the last reason for a refusal, so the feeder is still asked.
 - In a roll call's count of three unanswered slots in a row, a slot with no tape is passed over, and any answer starts the count again, even one that the slot is empty.
 - When a roll call says that a slot's feeder answered for another slot, it names the slot that the host was asked about, whichever one the feeder said it was in.
