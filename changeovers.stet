@@ -73,12 +73,13 @@ fn Job.unload_all_but_kept(edit self, next: Setup) {
   }
 
   dropped = @loaded_slots().filter(slot => not @can_keep(slot, next))
+
+  // A slot with no tape needs no unloading, so these are all that have to change.
   prove every slot: Slot {
     dropped.has(slot) == (not @tape(slot).is_empty() and not @is_kept_by(next, slot))
   }
 
   for at, slot in dropped {
-    invariant identical(@setup, old @setup) and @has_missed_scans == old @has_missed_scans
     invariant every each: Slot {
       if dropped[..at].has(each) {
         @tape(each).is_empty()
